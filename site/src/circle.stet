@@ -1,0 +1,62 @@
+// Circles on the sheet. They're measured in whole ticks, so that no rule depends on rounding.
+
+// The sheet is a square of cells, and a cell is a square of ticks.
+pub const sheet_cells = 800
+pub const cell_ticks = 100
+pub const sheet_ticks = sheet_cells * cell_ticks
+
+pub type Coordinate = Int where 0 <= it <= sheet_ticks
+pub type Radius = Int where 1 <= it <= sheet_ticks / 2
+
+pub data Circle { x: Coordinate, y: Coordinate, radius: Radius }
+
+// Whether the point is inside the circle. A point on the rim isn't.
+pub spec fn holds(circle: Circle, x: Int, y: Int) -> Bool {
+  (x - circle.x) * (x - circle.x) + (y - circle.y) * (y - circle.y) < circle.radius * circle.radius
+}
+
+// Circles that only touch are still apart.
+pub fn are_apart(a: Circle, b: Circle) -> Bool {
+  (across, down, reach) = (a.x - b.x, a.y - b.y, a.radius + b.radius)
+  across * across + down * down >= reach * reach
+}
+
+// No spot on a poster is ever covered twice.
+pub proof fn apart_circles_share_no_point(a: Circle, b: Circle, x: Int, y: Int) {
+  require are_apart(a, b)
+  claim not (holds(a, x, y) and holds(b, x, y))
+
+  if holds(a, x, y) and holds(b, x, y) {
+    triangle_inequality(a.x - x, a.y - y, a.radius, x - b.x, y - b.y, b.radius)
+  }
+}
+
+// A step that's shorter than r, and then one that's shorter than s, go less far than r + s.
+proof fn triangle_inequality(ux: Int, uy: Int, r: Int, vx: Int, vy: Int, s: Int) {
+  require r > 0, s > 0, ux * ux + uy * uy < r * r, vx * vx + vy * vy < s * s
+  claim (ux + vx) * (ux + vx) + (uy + vy) * (uy + vy) < (r + s) * (r + s)
+
+  (u, v) = (ux * ux + uy * uy, vx * vx + vy * vy)
+  (dot, cross) = (ux * vx + uy * vy, ux * vy - uy * vx)
+  prove dot * dot + cross * cross == u * v
+  bounded_by_product(dot, cross, u, v, r, s)
+}
+
+proof fn bounded_by_product(dot: Int, cross: Int, u: Int, v: Int, r: Int, s: Int) {
+  require r > 0, s > 0, 0 <= u <= r * r, 0 <= v <= s * s, dot * dot + cross * cross == u * v
+  claim dot <= r * s
+
+  mul_monotonic(u, r * r, v)
+  mul_monotonic(v, s * s, r * r)
+  prove v * (r * r) == (r * r) * v and (s * s) * (r * r) == (r * s) * (r * s)
+  if dot > r * s { squares_grow(r * s, dot) }
+}
+
+pub proof fn squares_grow(small: Int, large: Int) {
+  require small.abs() <= large.abs()
+  claim small * small <= large * large
+  claim if small.abs() < large.abs() { small * small < large * large }
+}
+
+// A length in ticks as a length in cells, which is what's drawn and saved.
+pub fn in_cells(ticks: Int) -> F64 { F64(ticks) / F64(cell_ticks) }
