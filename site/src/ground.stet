@@ -40,6 +40,12 @@ pub spec fn ink_at(ground: Ground, x: Int, y: Int) -> Int {
   }
 }
 
+pub fn Ground.ink_at_point(self, x: Int, y: Int) -> Ink {
+  claim result == ink_at(self, x, y)
+
+  if x < 0 or y < 0 { bare } else { @ink(x / cell_ticks, y / cell_ticks) }
+}
+
 pub spec fn is_on_paint(ground: Ground, circle: Circle) -> Bool {
   every x: Int {
     every y: Int {

@@ -1,0 +1,68 @@
+// The bubbles on a poster, and the rules that they keep. Other files only propose circles. This one
+// decides which are let in, and what color each is.
+import ./circle { Circle, are_apart }
+import ./ground { Ground, Pot, is_on_paint }
+import ./survey { commonest_pot, covers_most }
+
+pub data Bubble { circle: Circle, pot: Pot }
+
+pub type Foam {
+  pub readonly ground: Frozen<Ground>,
+  pub readonly budget: Size,
+  pub readonly bubbles: List<Bubble>,
+}
+  claim @bubbles.size <= @budget
+  claim every i, a in @bubbles {
+    every j, b in @bubbles { i == j or are_apart(a.circle, b.circle) }
+  }
+  claim every bubble in @bubbles { is_on_paint(@ground.value, bubble.circle) }
+  claim every bubble in @bubbles { covers_most(@ground.value, bubble.circle, bubble.pot) }
+
+pub fn Foam.new(take ground: Frozen<Ground>, budget: Size) -> Foam {
+  Foam { ground, budget, bubbles: [] }
+}
+
+pub fn Foam.circles(self) -> List<Circle> { @bubbles.map(bubble => bubble.circle) }
+
+// How many more bubbles the budget allows.
+pub fn Foam.spare(self) -> Size { @budget - @bubbles.size }
+
+// Adds a bubble if the rules allow it, and says whether they did.
+pub fn Foam.add(edit self, circle: Circle) -> ignorable Bool {
+  spec had = old @bubbles
+  claim result
+    == (had.size < @budget
+      and @ground.supports(circle)
+      and every bubble in had { are_apart(bubble.circle, circle) })
+  claim if result {
+    @bubbles == had + [Bubble { circle, pot: @bubbles[had.size].pot }]
+  }
+
+  claim if not result { @bubbles == had }
+  claim @budget == old @budget and @ground == old @ground
+
+  if @spare() == 0 or not @ground.supports(circle) { return false }
+  if not @bubbles.all(bubble => are_apart(bubble.circle, circle)) { return false }
+  @bubbles.push(Bubble { circle, pot: commonest_pot(@ground.value, circle) })
+  true
+}
+
+// Removes a bubble, and adds those of the proposed circles that refill its space.
+pub fn Foam.pop(edit self, index: Size, proposed: [Circle]) {
+  require index < @bubbles.size
+  spec gone = old @bubbles[index].circle
+  spec others = old @bubbles[..index] + old @bubbles[index + 1..]
+
+  // All the others stay exactly as they were.
+  claim @bubbles.size >= others.size and @bubbles[..others.size] == others
+
+  // Each new bubble takes some of the space that was freed, and the popped one never comes back.
+  claim every i in others.size..@bubbles.size { not are_apart(@bubbles[i].circle, gone) }
+  claim every bubble in @bubbles { bubble.circle != gone }
+  claim @budget == old @budget and @ground == old @ground
+
+  popped = @bubbles.remove(index).circle
+  for circle in proposed {
+    if circle != popped and not are_apart(circle, popped) { @add(circle) }
+  }
+}
