@@ -1,0 +1,65 @@
+// How a gesture becomes paint. A cell is painted if its middle is inside the mark.
+import ./circle { sheet_cells }
+import ./ground { Ground, Ink }
+import ./point { Point, middle_of_cell }
+
+// A stroke follows its path with a round brush. A shape fills what its path encloses.
+pub type Style = stroke(width: F64) | shape
+pub data Mark { style: Style, ink: Ink, path: List<Point> }
+
+pub fn apply(edit ground: Ground, mark: Mark) {
+  match mark.style {
+    :stroke(width) => for i, to in mark.path {
+      brush_line(edit ground, mark.path[max(i - 1, 0)], to, width / 2.0, mark.ink)
+    }
+    :shape => fill_shape(edit ground, mark.path, mark.ink)
+  }
+}
+
+// The first cell whose middle is at or past this position, kept within the sheet.
+fn cell_from(position: F64) -> Int { (position - 0.5).ceil().to_int_clamped(0, sheet_cells) }
+
+fn brush_line(edit ground: Ground, from: Point, to: Point, radius: F64, ink: Ink) {
+  for row in cell_from(min(from.y, to.y) - radius)..cell_from(max(from.y, to.y) + radius) {
+    for column in cell_from(min(from.x, to.x) - radius)..cell_from(max(from.x, to.x) + radius) {
+      if distance_to_line(middle_of_cell(column, row), from, to) < radius {
+        ground.paint(column, row, ink)
+      }
+    }
+  }
+}
+
+fn distance_to_line(point: Point, from: Point, to: Point) -> F64 {
+  (offset, line) = (point - from, to - from)
+  along = if from == to { 0.0 } else { (offset.dot(line) / line.dot(line)).clamp(0.0, 1.0) }
+  (offset - line * along).length()
+}
+
+// This fills by the nonzero rule, as SVG does, so an outline that laps itself leaves no hole.
+fn fill_shape(edit ground: Ground, outline: [Point], ink: Ink) {
+  for row in 0..sheet_cells {
+    var winding = 0, last_x = 0.0
+    for (x, direction) in crossings(outline, F64(row) + 0.5) {
+      if winding != 0 {
+        for column in cell_from(last_x)..cell_from(x) { ground.paint(column, row, ink) }
+      }
+
+      winding += direction
+      last_x = x
+    }
+  }
+}
+
+// Where a closed outline crosses a level line, from left to right, with 1 for down and -1 for up.
+fn crossings(outline: [Point], y: F64) -> List<(F64, Int)> {
+  var found = List<(F64, Int)>()
+  for i, from in outline {
+    to = outline[(i + 1) % outline.size]
+    if (from.y <= y) == (to.y <= y) { continue }
+    x = from.x + (to.x - from.x) * (y - from.y) / (to.y - from.y)
+    found.push((x, if from.y <= y { 1 } else { -1 }))
+  }
+
+  found.sort_with((a, b) => a.0 < b.0)
+  found
+}
