@@ -1,6 +1,8 @@
 // Grounds and circles for the tests. Their sizes are given in cells.
 import ./circle { Circle, cell_ticks }
 import ./ground { Ground, Ink }
+import ./marks { Mark }
+import ./point { Point }
 
 pub fn circle_at(x: Int, y: Int, radius: Int) -> Circle {
   Circle { x: x * cell_ticks, y: y * cell_ticks, radius: radius * cell_ticks }
@@ -16,4 +18,14 @@ pub fn box(left: Int, top: Int, right: Int, bottom: Int) -> Ground {
   var ground = Ground()
   paint_box(edit ground, left, top, right, bottom, 1)
   ground
+}
+
+pub fn stroke(ink: Ink, width: Int, path: [(Int, Int)]) -> Mark {
+  points = path.map(((x, y)) => Point { x: F64(x), y: F64(y) })
+  Mark { style: :stroke(F64(width)), ink, path: points }
+}
+
+// Whether two circles are within a twentieth of a cell of touching.
+pub fn are_touching(a: Circle, b: Circle) -> Bool {
+  (F64(a.x - b.x).hypot(F64(a.y - b.y)) - F64(a.radius + b.radius)).abs() <= 5.0
 }

@@ -1,0 +1,93 @@
+import ./foam { Foam }
+import ./helpers { are_touching, box, paint_box, stroke }
+import ./marks { Mark }
+
+fn painted(strokes: [Mark]) -> Frozen<Ground> {
+  var ground = Ground()
+  for mark in strokes { marks.apply(edit ground, mark) }
+  Frozen.of(ground)
+}
+
+fn two_tone_square() -> Frozen<Ground> {
+  var ground = box(100, 100, 700, 700)
+  paint_box(edit ground, 400, 100, 700, 700, 2)
+  Frozen.of(ground)
+}
+
+test "a round dab becomes one bubble of its own size" {
+  first = disc_of(pack(painted([stroke(1, 200, [(301, 257)])]), :balanced, [], 10)[0])
+  expect first.radius.is_near(99.5, 0.7)
+  expect first.center.x.is_near(301.0, 1.0) and first.center.y.is_near(257.0, 1.0)
+}
+
+test "the largest bubbles are strung along the middle of a stroke" {
+  circles = pack(painted([stroke(1, 100, [(100, 300), (700, 300)])]), :balanced, [], 7)
+
+  // Six fit at full width, and the seventh closes the gap that they leave.
+  expect circles.size == 7
+  expect circles[..6].all(circle => circle.radius > 4900 and (circle.y - 30_000).abs() < 100)
+  expect circles.all(circle => circles.any(other => are_touching(circle, other)))
+}
+
+test "every separate shape gets its bubble before any gap is filled" {
+  ground = painted([
+    stroke(1, 150, [(100, 100), (235, 100)]),
+    stroke(2, 60, [(600, 600)]),
+    stroke(3, 80, [(100, 600)]),
+  ])
+
+  // Each falls short of its brush's radius by less than a cell.
+  radii = pack(ground, :loose, [], 4).map(circle => circle.radius.ceil_div(100))
+  expect radii.has(30) and radii.has(40) and radii[0] == 75
+}
+
+test "gaps are filled with touching circles, which the rules all accept" {
+  ground = two_tone_square()
+  circles = pack(ground, each(Detail.all), [], 600)
+  var foam = Foam(ground, 600)
+  expect circles.size == 600 and circles.all(circle => foam.add(circle))
+  expect circles.all(circle => circles.any(other => are_touching(circle, other)))
+
+  covered = circles.sum(circle => disc_of(circle).radius.powi(2)) * 3.1416
+  expect covered > 0.93 * 360_000.0
+}
+
+// How many circles have their centers in a box, which is given in cells.
+fn count_in(circles: [Circle], left: Int, top: Int, right: Int, bottom: Int) -> Size {
+  circles.count(circle => left <= circle.x / 100 < right and top <= circle.y / 100 < bottom)
+}
+
+test "a border between colors draws small bubbles that one color wouldn't" {
+  plain = pack(Frozen.of(box(100, 100, 700, 700)), :balanced, [], 300)
+  two_tone = pack(two_tone_square(), :balanced, [], 300)
+  expect count_in(plain, 390, 130, 410, 670) == 1
+  expect count_in(two_tone, 390, 130, 410, 670) > 30
+}
+
+test "more detail spends more of the same budget on borders and on corners" {
+  [loose, balanced, crisp] = Detail.all.map(level => pack(two_tone_square(), level, [], 300))
+    else panic("there are three levels")
+  expect count_in(loose, 394, 130, 406, 670) < count_in(balanced, 394, 130, 406, 670)
+  expect count_in(balanced, 394, 130, 406, 670) < count_in(crisp, 394, 130, 406, 670)
+
+  // One color has no borders, so here only the boost can make a difference.
+  square = Frozen.of(box(300, 300, 500, 500))
+  expect count_in(pack(square, :loose, [], 20), 300, 300, 305, 305) == 0
+  expect count_in(pack(square, :balanced, [], 20), 300, 300, 305, 305) == 1
+}
+
+test "kept circles stay, and a smaller count drops the least worthy" {
+  ground = two_tone_square()
+  first = pack(ground, :loose, [], 100)
+  more = pack(ground, :loose, first, 200)
+  expect more.size == 200 and first.all(circle => more.has(circle))
+
+  fewer = pack(ground, :loose, first, 40)
+  expect fewer.size == 40 and fewer.all(circle => first.has(circle))
+  expect first.all(circle => fewer.has(circle) or fewer.all(other => other.radius >= circle.radius))
+}
+
+test "bare paper, and paint too thin to hold a bubble, get none" {
+  expect pack(Frozen.of(Ground()), :crisp, [], 100).is_empty()
+  expect pack(Frozen.of(box(10, 10, 700, 11)), :crisp, [], 100).is_empty()
+}
