@@ -7,12 +7,12 @@ import ./point { Point, middle_of_cell }
 pub type Style = stroke(width: F64) | shape
 pub data Mark { style: Style, ink: Ink, path: List<Point> }
 
-pub fn apply(edit ground: Ground, mark: Mark) {
-  match mark.style {
-    :stroke(width) => for i, to in mark.path {
-      brush_line(edit ground, mark.path[max(i - 1, 0)], to, width / 2.0, mark.ink)
+pub fn Mark.apply_to(self, edit ground: Ground) {
+  match @style {
+    :stroke(width) => for i, to in @path {
+      brush_line(edit ground, @path[max(i - 1, 0)], to, width / 2.0, @ink)
     }
-    :shape => fill_shape(edit ground, mark.path, mark.ink)
+    :shape => fill_shape(edit ground, @path, @ink)
   }
 }
 

@@ -4,7 +4,7 @@ import ./helpers { box }
 fn marked(style: Style, path: [(Int, Int)]) -> Ground {
   var ground = Ground()
   points = path.map(((x, y)) => Point { x: F64(x), y: F64(y) })
-  apply(edit ground, Mark { style, ink: 1, path: points })
+  Mark { style, ink: 1, path: points }.apply_to(edit ground)
   ground
 }
 

@@ -4,7 +4,7 @@ import ./marks { Mark }
 
 fn painted(strokes: [Mark]) -> Frozen<Ground> {
   var ground = Ground()
-  for mark in strokes { marks.apply(edit ground, mark) }
+  for mark in strokes { mark.apply_to(edit ground) }
   Frozen.of(ground)
 }
 
