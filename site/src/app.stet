@@ -3,7 +3,7 @@ import ./examples { Example }
 import ./paints { Scheme }
 import ./poster { Poster }
 
-var shown = Poster(Example.fish.marks(), 2000, :balanced, Scheme.midnight.paints())
+var shown = Poster(Example.fish.marks(), 1000, :balanced, Scheme.midnight.paints())
 
 view Page() {
   <main>

@@ -3,5 +3,5 @@ import test_tabs { css, open_tab }
 with test_tabs
 
 test "the page opens on a picture that's made of bubbles" {
-  expect open_tab("/").count(css("circle")) == 1600
+  expect open_tab("/").count(css("circle")) == 800
 }

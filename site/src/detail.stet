@@ -5,12 +5,12 @@ import ./disc { Disc }
 import ./ground { Ground, bare }
 import ./point { Point, heading }
 
-// `lean` is how many cells a bubble may cross a border between colors by, and `boost` is how much
-// borders and corners are favored.
-pub table Detail | label: Str | lean: F64 | boost: F64 {
-  loose          | "Loose"    | 12.0      | 0.0
-  balanced       | "Balanced" | 2.0       | 5.0
-  crisp          | "Crisp"    | 0.7       | 14.0
+// `lean` is how many cells a bubble may cross a border between colors by, `boost` is how much
+// borders and corners are favored, and `smallest` is the least radius that's worth placing.
+pub table Detail | label: Str | lean: F64 | boost: F64 | smallest: F64 {
+  loose          | "Loose"    | 12.0      | 0.6        | 2.5
+  balanced       | "Balanced" | 2.0       | 5.0        | 1.7
+  crisp          | "Crisp"    | 0.7       | 14.0       | 1.0
 }
 
 const lookout_cells = 6.0

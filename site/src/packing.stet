@@ -7,9 +7,6 @@ import ./ground { Ground }
 import ./middles { middles_of }
 import ./room { Room, walls_of }
 
-// A smaller radius than this, in cells, can hardly be seen.
-const smallest_radius = 1.0
-
 // A bubble that starts afresh in the middle of a shape has to be a little better than one that
 // touches a neighbor. That strings them along a stroke like beads.
 const middle_discount = 0.9
@@ -22,7 +19,7 @@ type Packer {
   ground: Frozen<Ground>,
   detail: Detail,
   room: Room,
-  smallest: F64 = smallest_radius,
+  smallest: F64,
   queue: Heap<Candidate> = Heap<Candidate>(),
 }
 
@@ -31,7 +28,7 @@ type Packer {
 pub fn pack(ground: Frozen<Ground>, detail: Detail, kept: [Circle], count: Size) -> List<Circle> {
   walls = walls_of(ground.value, detail.lean)
   middles = middles_of(ground.value, walls)
-  var packer = Packer { ground, detail, room: Room(walls) }
+  var packer = Packer { ground, detail, room: Room(walls), smallest: detail.smallest }
   for middle in middles { packer.offer(:middle, middle) }
   for circle in kept {
     packer.room.block(disc_of(circle))

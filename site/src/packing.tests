@@ -1,6 +1,7 @@
 import ./foam { Foam }
 import ./helpers { are_touching, box, paint_box, stroke }
 import ./marks { Mark }
+import ./point { middle_of_cell }
 
 fn painted(strokes: [Mark]) -> Frozen<Ground> {
   var ground = Ground()
@@ -41,11 +42,25 @@ test "every separate shape gets its bubble before any gap is filled" {
   expect radii.has(30) and radii.has(40) and radii[0] == 75
 }
 
+// Whether a circle of this radius would fit anywhere in the two-tone square, within one color.
+fn has_gap(ground: Ground, circles: [Circle], radius: F64) -> Bool {
+  room = Room(walls_of(ground, 0.0) + circles.map(disc_of))
+  for row in 100..700 {
+    for column in 100..700 {
+      if room.nearest(middle_of_cell(column, row), radius) is none { return true }
+    }
+  }
+
+  false
+}
+
 test "gaps are filled with touching circles, which the rules all accept" {
   ground = two_tone_square()
-  circles = pack(ground, each(Detail.all), [], 600)
+  level = each(Detail.all)
+  circles = pack(ground, level, [], 600)
   var foam = Foam(ground, 600)
-  expect circles.size == 600 and circles.all(circle => foam.add(circle))
+  expect circles.all(circle => foam.add(circle))
+  expect circles.size == 600 or not has_gap(ground.value, circles, level.smallest + 0.1)
   expect circles.all(circle => circles.any(other => are_touching(circle, other)))
 
   covered = circles.sum(circle => disc_of(circle).radius.powi(2)) * 3.1416
