@@ -1,10 +1,13 @@
 // Proposes circles for a painted ground, worthiest first. Each one that's placed opens new gaps
 // around itself, and those join the queue.
+import math { tau }
+import random
 import ./circle { Circle }
 import ./detail { Detail }
 import ./disc { Disc, disc_of }
 import ./ground { Ground }
 import ./middles { middles_of }
+import ./point { heading }
 import ./room { Room, walls_of }
 
 // A bubble that starts afresh in the middle of a shape has to be a little better than one that
@@ -20,6 +23,7 @@ type Packer {
   detail: Detail,
   room: Room,
   smallest: F64,
+  space: Disc? = none,  // After a pop, only gaps that reach into this are filled.
   queue: Heap<Candidate> = Heap<Candidate>(),
 }
 
@@ -36,6 +40,41 @@ pub fn pack(ground: Frozen<Ground>, detail: Detail, kept: [Circle], count: Size)
   }
 
   packer.place_up_to(count)
+}
+
+// Up to `count` circles for the space that `popped` has left among the others. The seed picks one
+// of the many ways to fill it.
+pub fn refill(
+  ground: Frozen<Ground>,
+  detail: Detail,
+  others: [Circle],
+  popped: Circle,
+  count: Size,
+  seed: Int,
+) -> List<Circle> {
+  space = disc_of(popped)
+  discs = others.map(disc_of)
+  neighbors = discs.filter(other => other.distance_to(space.center) < space.radius + 0.1)
+  first = first_in(space, neighbors, count, seed).to_circle() else return []
+
+  room = Room(walls_of(ground.value, detail.lean) + discs + [disc_of(first)])
+  smallest = (space.radius / 5.0).clamp(0.3, detail.smallest)
+  var packer = Packer { ground, detail, room, smallest, space }
+  for anchor in neighbors + [disc_of(first)] { packer.offer_gaps_around(anchor) }
+  [first] + packer.place_up_to(count - 1)
+}
+
+// The largest circle for the space is the one that was popped, so the refill begins with a smaller
+// one. It touches a neighbor where the popped one did, and is larger if it has to stand alone.
+fn first_in(space: Disc, neighbors: [Disc], count: Size, seed: Int) -> Disc {
+  var rng = random.new(seed)
+  angle = match rng.choice(neighbors) {
+    some(neighbor) => (neighbor.center - space.center).angle()
+    none => rng.float() * tau
+  }
+
+  radius = space.radius * if count == 1 { 0.8 } else { 0.36 + 0.28 * rng.float() }
+  Disc { center: space.center + heading(angle) * (space.radius - radius), radius }
 }
 
 fn is_worthier(a: Candidate, b: Candidate) -> Bool { a.worth > b.worth }
@@ -76,7 +115,10 @@ fn Packer.try_to_place(edit self, candidate: Candidate) -> Circle? {
 }
 
 fn Packer.offer_gaps_around(edit self, anchor: Disc) {
-  for gap in @room.gaps_around(anchor, @smallest) { @offer(:gap, gap) }
+  for gap in @room.gaps_around(anchor, @smallest) {
+    if @space is some(space) and space.distance_to(gap.center) > gap.radius - 0.1 { continue }
+    @offer(:gap, gap)
+  }
 }
 
 fn Packer.offer_best_near(edit self, guess: Disc) {

@@ -1,12 +1,14 @@
 // A poster, and the changes that its maker can make to it.
 import ./changes { undisturbed }
-import ./circle { Circle }
+import ./circle { Circle, cell_ticks }
 import ./detail { Detail }
+import ./disc { disc_of }
 import ./foam { Foam }
 import ./ground { Ground }
 import ./marks { Mark }
-import ./packing { pack }
+import ./packing { pack, refill }
 import ./paints { Paints }
+import ./point { Point }
 
 pub const least_budget = 50
 pub const most_budget = 3000
@@ -44,6 +46,37 @@ pub fn Poster.with_budget(self, budget: Budget) -> Poster {
 pub fn Poster.with_detail(self, detail: Detail) -> Poster {
   foam = filled(@foam.ground, @foam.budget, detail, [], first_fill(@foam.budget))
   Poster { ..self, detail, foam }
+}
+
+// The position in the foam of the bubble at a point, or else of the nearest one within `slop`
+// cells.
+pub fn Poster.bubble_at(self, point: Point, slop: F64) -> Size? {
+  var found: Size? = none, least = slop
+  for index, bubble in @foam.bubbles {
+    distance = disc_of(bubble.circle).distance_to(point)
+    if distance < least {
+      found = index
+      least = distance
+    }
+  }
+
+  found
+}
+
+pub fn Poster.with_pop(self, index: Size, seed: Int) -> Poster {
+  require index < @foam.bubbles.size
+  spec staying = @foam.bubbles[..index] + @foam.bubbles[index + 1..]
+  claim result.foam.bubbles.size >= staying.size and result.foam.bubbles[..staying.size] == staying
+  claim every bubble in result.foam.bubbles { bubble.circle != @foam.bubbles[index].circle }
+  claim result.foam.budget == @foam.budget and result.foam.ground == @foam.ground
+
+  var others = @foam.circles(), foam = @foam
+  popped = others.remove(index)
+
+  // A larger bubble earns a larger refill, but no pop takes over half of what's spare.
+  count = 1 + min(4 + popped.radius / cell_ticks / 2, @foam.spare().ceil_div(2))
+  foam.pop(index, refill(@foam.ground, @detail, others, popped, count, seed))
+  Poster { ..self, foam }
 }
 
 // A pop may not disturb any other bubble, so its refill has to come out of unspent budget. A fifth

@@ -1,6 +1,6 @@
 import ./examples { Example }
-import ./ground { bare }
-import ./helpers { stroke }
+import ./ground { Ink, bare }
+import ./helpers { are_touching, stroke }
 import ./paints { Scheme }
 
 fn poster_of(marks: [Mark], budget: Budget) -> Poster {
@@ -42,4 +42,76 @@ test "changing the budget adds or drops bubbles without moving the rest" {
   expect lean.foam.bubbles.size == 80 and rich.foam.bubbles.size == 800
   expect lean.foam.bubbles.all(bubble => middling.foam.bubbles.has(bubble))
   expect middling.foam.bubbles.all(bubble => rich.foam.bubbles.has(bubble))
+}
+
+fn new_circles(before: Poster, after: Poster) -> List<Circle> {
+  after.foam.circles()[before.foam.bubbles.size - 1..].list()
+}
+
+test "a pop refills most of its space with circles that touch their neighbors" {
+  before = poster_of(Example.fish.marks(), 1000)
+  index = each(0, 3, 20, 100)
+  after = before.with_pop(index, 7)
+  added = new_circles(before, after)
+  expect added.size >= 3
+  expect added.all(circle => after.foam.circles().any(other => are_touching(circle, other)))
+
+  popped = before.foam.bubbles[index].circle
+  expect added.sum(circle => circle.radius.pow(2)) * 100 > popped.radius.pow(2) * 80
+}
+
+test "each seed refills a lone bubble in its own way" {
+  before = poster_of([stroke(1, 200, [(300, 300)])], 100)
+  expect new_circles(before, before.with_pop(0, 1)) != new_circles(before, before.with_pop(0, 2))
+}
+
+test "once pops have spent the budget, a pop still leaves a bubble, and a larger budget keeps them" {
+  var poster = poster_of(Example.fish.marks(), 100)
+  for seed in 0..8 { poster = poster.with_pop(0, seed) }
+  expect poster.foam.spare() == 0
+  expect poster.with_pop(0, 9).foam.bubbles.size == 100
+  expect poster.with_budget(110).foam.bubbles.size == 100
+}
+
+test "a point finds the bubble that it's in, or one that's very near" {
+  poster = poster_of([stroke(1, 200, [(300, 300)]), stroke(2, 100, [(600, 300)])], 100)
+  found = [300.0, 402.0, 450.0, 640.0].map(x => poster.bubble_at(Point { x, y: 300.0 }, 4.0))
+  expect found == [some(0), some(0), none, some(1)]
+}
+
+// Marks lie on a coarse grid, which runs past the sheet, so that they often cross and meet its
+// edge.
+type Spot = Int where -1 <= it <= 9
+type Width = Int where 1 <= it <= 20
+
+type Step =
+  | brush(ink: Ink, width: Width, from: (Spot, Spot), to: (Spot, Spot))
+  | pop(which: u8, seed: u8)
+  | budget(Budget)
+  | detail(Detail)
+
+fn Poster.after_step(self, step: Step) -> Poster {
+  match step {
+    :brush(ink, width, from, to) => {
+      mark = stroke(ink, width * 8, [from, to].map(((x, y)) => (x * 97, y * 97)))
+      @with_mark(mark) else self
+    }
+    :pop(_, _) if @foam.bubbles.is_empty() => self
+    :pop(which, seed) => @with_pop(Int(which) % @foam.bubbles.size, seed)
+    :budget(budget) => @with_budget(budget)
+    :detail(level) => @with_detail(level)
+  }
+}
+
+// The rules are proved, so this is after what they leave out: a panic in the search, and a search
+// whose proposals are refused.
+test "after any steps, the rules accept all that the search proposes" (steps: [Step; 4]) {
+  set_time_limit(10m)
+  var poster = poster_of([stroke(1, 150, [(200, 300), (500, 400)])], 200)
+  for step in steps {
+    poster = poster.after_step(step)
+    circles = pack(poster.foam.ground, poster.detail, poster.foam.circles(), 60)
+    var foam = Foam(poster.foam.ground, 60)
+    expect circles.all(circle => foam.add(circle))
+  }
 }
