@@ -1,0 +1,42 @@
+// The pieces of the picture, as SVG.
+import ./circle { Circle, in_cells }
+import ./foam { Bubble }
+import ./ground { bare }
+import ./marks { Mark }
+import ./paints { Paints }
+
+// Each bubble is keyed by its circle, so only a new one inflates. They're in a fixed order, since a
+// browser restarts the animation of an element that's moved.
+pub view Bubbles(bubbles: [Bubble], paints: Paints) {
+  <g class="bubbles">
+    for bubble in bubbles.sorted_by(it => (-it.circle.radius, it.circle.x, it.circle.y))
+        key name_of(bubble.circle) {
+      <circle
+        cx={in_cells(bubble.circle.x)}
+        cy={in_cells(bubble.circle.y)}
+        r={in_cells(bubble.circle.radius)}
+        fill={paints.color(bubble.pot)}
+        style.animation-delay="{delay_in_ms(bubble.circle)}ms"
+      />
+    }
+  </g>
+}
+
+fn name_of(circle: Circle) -> Text { "{circle.x} {circle.y} {circle.radius}" }
+
+// The largest appear first, and the smallest about a second later.
+fn delay_in_ms(circle: Circle) -> Int { 480_000 / (circle.radius + 300) }
+
+pub view MarkPicture(mark: Mark, paints: Paints) {
+  color = if mark.ink == bare { paints.paper } else { paints.color(mark.ink) }
+
+  match mark.style {
+    :stroke(width) => <path class="stroke" d={path_of(mark)} stroke={color} stroke-width={width}/>
+    :shape => <path class="shape" d="{path_of(mark)}Z" fill={color} stroke={color}/>
+  }
+}
+
+// The closing line has no length, and is there so that a lone point shows as a dot.
+fn path_of(mark: Mark) -> Text {
+  "M{mark.path.map(point => "{point.x.to_fixed(1)} {point.y.to_fixed(1)}").join("L")}l0 0"
+}

@@ -1,0 +1,61 @@
+// The chosen tool, and the mark that's being made with it. Nothing is painted until the mark ends.
+import widgets/toasts
+import ./ground { Pot, bare }
+import ./marks { Mark }
+import ./point { Point }
+import ./studio
+
+pub table Tool | label: Str | hint: Str {
+  brush        | "Brush"    | "Drag to paint, and let go to see the bubbles. Hold Shift for a straight line."
+  shape        | "Shape"    | "Drag around an outline. It closes and fills when you let go."
+  eraser       | "Eraser"   | "Drag to take paint away. The bubbles settle into what's left."
+}
+
+pub const thinnest = 10
+pub const widest = 240
+pub type Width = Int where thinnest <= it <= widest
+
+// A move that's shorter than this, in cells, adds no point to a mark.
+const least_move = 1.5
+
+pub var tool = Tool.brush
+pub var pot: Pot = 2
+pub var width: Width = 70
+pub var mark: Mark? = none
+
+pub fn choose_tool(chosen: Tool) {
+  @tool = chosen
+  @mark = none
+}
+
+// Someone who picks a color means to paint with it.
+pub fn choose_pot(chosen: Pot) {
+  @pot = chosen
+  if @tool != :shape { @tool = :brush }
+}
+
+pub fn set_width(wanted: Int) { @width = wanted.clamp(thinnest, widest) }
+
+pub fn press(at: Point) {
+  @mark = match @tool {
+    :brush => Mark { style: :stroke(F64(@width)), ink: @pot, path: [at] }
+    :shape => Mark { style: :shape, ink: @pot, path: [at] }
+    :eraser => Mark { style: :stroke(F64(@width)), ink: bare, path: [at] }
+  }
+}
+
+pub fn drag(to: Point, is_straight: Bool) {
+  if edit @mark is some(mark) {
+    if is_straight and mark.style != :shape { mark.path.truncate(1) }
+    if (to - mark.path[mark.path.size - 1]).length() >= least_move { mark.path.push(to) }
+  }
+}
+
+pub fn lift() {
+  made = @mark.take() else return
+  if not studio.paint(made) and made.style == :shape and made.path.size < 3 {
+    toasts.show("To fill a shape, drag all the way around its outline.")
+  }
+}
+
+pub fn cancel() { @mark = none }
