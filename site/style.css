@@ -12,7 +12,7 @@
   --quiet: light-dark(#625e6e, #a3a5bb);
 }
 
-body { margin: 0; background: var(--desk) }
+html, body { margin: 0; background: var(--desk) }
 
 /* The sheet is as large as the window's height allows, with a panel on each side. */
 .app {
@@ -30,7 +30,7 @@ body { margin: 0; background: var(--desk) }
 .app > header { grid-area: header; display: flex; align-items: center; gap: 0.6rem; height: 4.25rem }
 .app > header img { width: 2rem; height: 2rem }
 .app > main { grid-area: sheet }
-h1 { margin: 0; font-size: 1.35rem; font-weight: 800; letter-spacing: -0.02em; color: var(--strong) }
+h1 { margin: 0 auto 0 0; font-size: 1.35rem; font-weight: 800; letter-spacing: -0.02em; color: var(--strong) }
 .hint { margin: 0.7rem 0 0; text-align: center; font-size: 0.875rem; color: var(--quiet) }
 
 /* The sheet */
@@ -48,16 +48,32 @@ h1 { margin: 0; font-size: 1.35rem; font-weight: 800; letter-spacing: -0.02em; c
 .stroke { fill: none; stroke-linecap: round; stroke-linejoin: round }
 .shape { stroke-width: 1; stroke-linejoin: round }
 .cursor { fill: none; stroke: white; stroke-width: 1.5; filter: drop-shadow(0 0 1px black) }
+.burst { fill: none; opacity: 0; transform-box: fill-box; transform-origin: center; animation: burst 450ms ease-out }
 .wet { opacity: 0; animation: dry 1.4s cubic-bezier(0.1, 0.7, 0.4, 1) }
 
 /* A bubble doesn't overshoot as it inflates, since it would overlap its neighbors. */
 .bubbles circle { transform-box: fill-box; transform-origin: center; animation: inflate 320ms ease-out backwards }
 
 @keyframes inflate { from { transform: scale(0) } }
+@keyframes burst { from { opacity: 1; stroke-width: 8 } to { transform: scale(1.3) } }
 @keyframes dry { from { opacity: 0.9 } }
 
 @media (prefers-reduced-motion: reduce) {
   .sheet * { animation: none }
+}
+
+.invitation {
+  position: absolute;
+  inset: 0;
+  height: fit-content;
+  width: fit-content;
+  max-width: 80%;
+  margin: auto;
+  padding: 0.7rem 1.2rem;
+  border-radius: 2rem;
+  background: var(--card);
+  text-align: center;
+  pointer-events: none;
 }
 
 /* The panels */
@@ -81,9 +97,20 @@ h1 { margin: 0; font-size: 1.35rem; font-weight: 800; letter-spacing: -0.02em; c
 .pot { width: 100%; aspect-ratio: 1; min-height: 0; border-radius: 50%; box-shadow: inset 0 0 0 1px rgb(128 128 128 / 0.35) }
 .pot[aria-pressed="true"] { box-shadow: 0 0 0 2px var(--card), 0 0 0 4.5px var(--strong) }
 
-.slider > span { display: flex; justify-content: space-between }
-.slider b { font-variant-numeric: tabular-nums }
+.slider > span { display: flex; gap: 0 }
+.slider b { order: 1; margin-left: auto; font-variant-numeric: tabular-nums }
 .slider input { width: 100%; margin: 0 }
+
+.settings { grid-area: settings }
+.settings section, .toolbox section { display: grid; gap: 0.5rem }
+.settings p { margin: 0; font-size: 0.8125rem; line-height: 1.35; color: var(--quiet) }
+.settings .count b { font-size: 2.25rem; line-height: 1; letter-spacing: -0.03em; color: var(--strong) }
+.settings .spare { min-height: 2lh }
+.settings .segmented { display: flex; width: 100% }
+.settings .segmented button { flex: 1; padding-inline: 0.4rem }
+h2 { margin: 0; font: 500 0.875rem var(--font-sans) }
+.pictures { display: grid; grid-template-columns: 1fr 1fr; gap: 0.5rem }
+.pictures button { padding-inline: 0.25rem }
 
 /* On a narrow screen the panels go under the sheet. */
 @media (max-width: 62rem) {

@@ -1,6 +1,9 @@
+import icons { Icon }
 import widgets/toasts
 import ./hand
+import ./settings_panel { Settings }
 import ./sheet { Sheet }
+import ./studio
 import ./toolbox { Toolbox }
 
 view Page() {
@@ -8,12 +11,29 @@ view Page() {
     <header>
       <img src="/icon.svg" alt=""/>
       <h1>"Bubbles in Every Gap"</h1>
+      <button
+        class="ghost icon"
+        aria-label="Undo"
+        disabled={not studio.can_undo}
+        on.click={studio.step_back()}
+      >
+        <Icon name={icons.undo_2}/>
+      </button>
+      <button
+        class="ghost icon"
+        aria-label="Redo"
+        disabled={not studio.can_redo}
+        on.click={studio.step_forward()}
+      >
+        <Icon name={icons.redo_2}/>
+      </button>
     </header>
     <main>
       <Sheet/>
       <p class="hint">{hand.tool.hint}</p>
     </main>
     <Toolbox/>
+    <Settings/>
     <toasts.ToastList/>
   </div>
 }

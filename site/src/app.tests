@@ -1,16 +1,92 @@
 import test_tabs { css, open_tab }
-import ./page_helpers { bubble_count, drag_along, drawn }
+import ./page_helpers { blank_tab, bubble_count, count_colored, drag_along, drawn, tally }
 
 with test_tabs
 
-test "the page opens on a picture that's made of bubbles" {
-  expect bubble_count(open_tab("/")) == 800
+test "the page opens on a picture that's made of bubbles, with nothing to undo" {
+  tab = open_tab("/")
+  expect bubble_count(tab) == 800 and tally(tab) == "800 bubbles"
+  expect tab.is_visible("200 to spare, for refilling the bubbles that you pop.")
+  expect tab.is_disabled("Undo") and tab.is_disabled("Redo")
 }
 
-test "a dab becomes a bubble of the brush's size and color" {
-  tab = open_tab("/")
+test "a blank sheet invites a stroke, and a dab becomes a bubble of the brush's size and color" {
+  tab = blank_tab()
+  expect tally(tab) == "0 bubbles" and tab.is_visible(css(".invitation"))
   tab.click("Paint 6")
   tab.type("Brush size", "200")
   drag_along(tab, [(680, 105)])
   expect drawn(tab, 1).is_about(680, 105, 100) and drawn(tab, 1).color == "#2fc99a"
+  expect tally(tab) == "1 bubble" and not tab.is_visible(css(".invitation"))
+}
+
+test "the budget sets how many bubbles there are" {
+  tab = open_tab("/")
+  tab.type("Budget", "250")
+  expect bubble_count(tab) == 200 and tally(tab) == "200 bubbles"
+  expect tab.is_visible("50 to spare, for refilling the bubbles that you pop.")
+  tab.click("Undo")
+  expect bubble_count(tab) == 800 and tab.value("Budget") == "1000"
+}
+
+test "the share that is covered is the area of the drawn bubbles over the area of the paint" {
+  tab = blank_tab()
+  tab.click("Shape")
+  drag_along(tab, [(100, 100), (700, 100), (700, 700), (100, 700)])
+  tab.type("Budget", "50")
+  area = List.filled_by(40, i => drawn(tab, i + 1).radius.powi(2)).sum() * 3.14159
+  expect tab.texts(css(".covered")) == ["{(area / 3600.0).floor()}% of the paint is covered."]
+}
+
+test "a level of detail repacks the picture, and choosing it twice is one step" {
+  tab = open_tab("/")
+  before = drawn(tab, 1)
+  tab.click("Loose")
+  tab.click("Loose")
+  expect tab.attribute("Loose", "aria-pressed") == "true" and drawn(tab, 1).radius > before.radius
+  tab.click("Undo")
+  expect drawn(tab, 1) == before and tab.is_disabled("Undo")
+}
+
+test "starting from another picture can be undone and redone" {
+  tab = open_tab("/")
+  fish = drawn(tab, 1)
+  tab.click("Sunset sail")
+  sun = drawn(tab, 1)
+  expect sun.color == "#ffc93c" and fish.color == "#f2473f"
+  tab.click("Undo")
+  expect drawn(tab, 1) == fish
+  tab.click("Redo")
+  expect drawn(tab, 1) == sun
+}
+
+test "a pop replaces its bubble with smaller ones, and leaves the others where they were" {
+  tab = blank_tab()
+  tab.type("Brush size", "200")
+  drag_along(tab, [(200, 200)])
+  tab.click("Paint 4")
+  drag_along(tab, [(600, 600)])
+  tab.click("Pop")
+  drag_along(tab, [(600, 200)])
+  expect bubble_count(tab) == 2
+
+  other = [drawn(tab, 1), drawn(tab, 2)].first_where(it => it.color == "#f2473f")
+  drag_along(tab, [(230, 180)])
+  expect drawn(tab, 1) == other and drawn(tab, 2).radius < 70.0
+  expect count_colored(tab, "#ffc93c") > 10 and count_colored(tab, "#f2473f") == 1
+  tab.click("Undo")
+  expect bubble_count(tab) == 2
+}
+
+test "pops never go over the budget, and the page says when it's spent" {
+  tab = open_tab("/")
+  tab.type("Budget", "50")
+  tab.click("Pop")
+  for _ in 0..6 {
+    largest = drawn(tab, 1)
+    drag_along(tab, [(largest.x.to_int_clamped(), largest.y.to_int_clamped())])
+  }
+
+  expect bubble_count(tab) == 50
+  expect tab.is_visible("It's all spent. Raise it to give pops a full refill.")
 }

@@ -22,6 +22,10 @@ pub view Bubbles(bubbles: [Bubble], paints: Paints) {
   </g>
 }
 
+pub view Ring(around: Circle, ...circle) {
+  <circle cx={in_cells(around.x)} cy={in_cells(around.y)} r={in_cells(around.radius)} .../>
+}
+
 fn name_of(circle: Circle) -> Text { "{circle.x} {circle.y} {circle.radius}" }
 
 // The largest appear first, and the smallest about a second later.

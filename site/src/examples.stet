@@ -6,7 +6,7 @@ import ./point { Point }
 pub table Example | label: Str {
   fish            | "Reef fish"
   sunset          | "Sunset sail"
-  lettering       | "Pop!"
+  lettering       | "Lettering"
 }
 
 pub fn Example.marks(self) -> List<Mark> {

@@ -9,6 +9,7 @@ pub table Tool | label: Str | hint: Str {
   brush        | "Brush"    | "Drag to paint, and let go to see the bubbles. Hold Shift for a straight line."
   shape        | "Shape"    | "Drag around an outline. It closes and fills when you let go."
   eraser       | "Eraser"   | "Drag to take paint away. The bubbles settle into what's left."
+  pin          | "Pop"      | "Click a bubble to pop it. Its space refills, and the rest stay put."
 }
 
 pub const thinnest = 10
@@ -17,6 +18,9 @@ pub type Width = Int where thinnest <= it <= widest
 
 // A move that's shorter than this, in cells, adds no point to a mark.
 const least_move = 1.5
+
+// The pin finds a bubble that it misses by this many cells, since some are tiny.
+const pin_slop = 5.0
 
 pub var tool = Tool.brush
 pub var pot: Pot = 2
@@ -41,8 +45,14 @@ pub fn press(at: Point) {
     :brush => Mark { style: :stroke(F64(@width)), ink: @pot, path: [at] }
     :shape => Mark { style: :shape, ink: @pot, path: [at] }
     :eraser => Mark { style: :stroke(F64(@width)), ink: bare, path: [at] }
+    :pin => return pop_at(at)
   }
 }
+
+// The position in the foam of the bubble that the pin would pop.
+pub fn target_at(point: Point) -> Size? { studio.current.bubble_at(point, pin_slop) }
+
+fn pop_at(point: Point) { studio.pop(target_at(point) else return) }
 
 pub fn drag(to: Point, is_straight: Bool) {
   if edit @mark is some(mark) {

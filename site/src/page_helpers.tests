@@ -1,5 +1,13 @@
 // Steps and questions for the page's tests. Places and sizes are in cells.
-import test_tabs { BrowserTab, css }
+import test_tabs { BrowserTab, css, open_tab }
+
+pub fn blank_tab() -> BrowserTab {
+  tab = open_tab("/")
+  tab.click("Blank sheet")
+  tab
+}
+
+pub fn tally(tab: BrowserTab) -> Text { tab.texts(css(".count")).join("") }
 
 pub fn point_at(tab: BrowserTab, x: Int, y: Int) {
   scale = tab.bounding_box(css(".sheet")).width / 800.0

@@ -1,6 +1,7 @@
 // A poster, and the changes that its maker can make to it.
+import math { pi }
 import ./changes { undisturbed }
-import ./circle { Circle, cell_ticks }
+import ./circle { Circle, cell_ticks, in_cells }
 import ./detail { Detail }
 import ./disc { disc_of }
 import ./foam { Foam }
@@ -95,4 +96,11 @@ fn filled(
   var foam = Foam(ground, budget)
   for circle in pack(ground, detail, kept, count) { foam.add(circle) }
   foam
+}
+
+// How much of the paint is under a bubble, as a whole percentage.
+pub fn Poster.percent_covered(self) -> Int {
+  painted = @foam.ground.painted_cells()
+  area = pi * @foam.bubbles.sum(bubble => in_cells(bubble.circle.radius).powi(2))
+  if painted == 0 { 0 } else { (100.0 * area / F64(painted)).floor().to_int_clamped(0, 100) }
 }

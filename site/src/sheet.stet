@@ -1,6 +1,6 @@
 // The sheet that's painted on.
 import ./circle { sheet_cells }
-import ./drawing { Bubbles, MarkPicture }
+import ./drawing { Bubbles, MarkPicture, Ring }
 import ./hand
 import ./point { Point }
 import ./studio
@@ -38,6 +38,7 @@ fn lift_pointer(event: PointerEvent) {
 
 pub view Sheet() {
   live paints = studio.current.paints
+  live is_blank = studio.current.foam.bubbles.is_empty()
 
   <div
     class="sheet"
@@ -54,8 +55,19 @@ pub view Sheet() {
     <Layer><Bubbles bubbles={studio.current.foam.bubbles} paints={@paints}/></Layer>
     <Layer class="overlay">
       if hand.mark is some(mark) { <MarkPicture mark={mark} paints={@paints}/> }
+      if studio.bursting is some(bubble) {
+        <Ring
+          class="burst"
+          key={bubble.circle}
+          around={bubble.circle}
+          stroke={@paints.color(bubble.pot)}
+        />
+      }
       if @cursor is some(at) { <Cursor at={at}/> }
     </Layer>
+    if @is_blank and hand.mark is none {
+      <p class="invitation">"Brush a shape here, and watch it fill with bubbles."</p>
+    }
   </div>
 }
 
@@ -65,7 +77,11 @@ view Layer(children: view(), ...svg) {
 }
 
 view Cursor(at: Point) {
-  radius = if hand.tool == :shape { 5.0 } else { F64(hand.width) / 2.0 }
+  if hand.tool == :pin and hand.target_at(at) is some(index) {
+    <Ring class="cursor" around={studio.current.foam.bubbles[index].circle}/>
+  }
+
+  radius = if hand.tool is :brush | :eraser { F64(hand.width) / 2.0 } else { 4.0 }
 
   <circle class="cursor" cx={at.x} cy={at.y} r={radius}/>
 }

@@ -1,20 +1,71 @@
 // The poster that's being made, and what its maker has in hand.
+import extra/undo
+import ./detail { Detail }
 import ./examples { Example }
+import ./foam { Bubble }
 import ./marks { Mark }
 import ./paints { Scheme }
-import ./poster { Poster }
+import ./poster { Budget, Poster }
 
 const first_budget = 1000
 
+// Each step may hold a whole sheet of paint.
+const undo_steps = 60
+
 pub var current = Poster(Example.fish.marks(), first_budget, :balanced, Scheme.midnight.paints())
+
+var history = undo.History<Poster>.new(max_steps: undo_steps)
+
+pub live can_undo = @history.can_undo()
+pub live can_redo = @history.can_redo()
 
 // The newest marks show as wet paint while their bubbles grow. A new serial starts that afresh.
 pub data WetPaint { serial: Int, marks: List<Mark> }
 pub var wet = WetPaint { serial: 0, marks: Example.fish.marks() }
 
+// The bubble that was last popped, while it bursts.
+pub var bursting: Bubble? = none
+
+fn change_to(take next: Poster) {
+  @history.record(@current)
+  @current = next
+}
+
+fn show_wet(take marks: List<Mark>) {
+  @wet = WetPaint { serial: @wet.serial + 1, marks }
+  @bursting = none
+}
+
 // Says whether the mark changed any paint.
 pub fn paint(mark: Mark) -> Bool {
-  @current = @current.with_mark(mark) else return false
-  @wet = WetPaint { serial: @wet.serial + 1, marks: [mark] }
+  change_to(@current.with_mark(mark) else return false)
+  show_wet([mark])
   true
+}
+
+pub fn pop(index: Size) {
+  @bursting = @current.foam.bubbles[index]
+  change_to(@current.with_pop(index, Random.below(1 << 30)))
+}
+
+pub fn set_budget(budget: Budget) {
+  if budget != @current.foam.budget { change_to(@current.with_budget(budget)) }
+}
+
+pub fn set_detail(detail: Detail) {
+  if detail != @current.detail { change_to(@current.with_detail(detail)) }
+}
+
+// Puts another picture on the sheet, and keeps the settings.
+pub fn start_from(marks: [Mark]) {
+  change_to(Poster(marks, @current.foam.budget, @current.detail, @current.paints))
+  show_wet(marks)
+}
+
+pub fn step_back() {
+  if @history.undo(edit @current) { show_wet([]) }
+}
+
+pub fn step_forward() {
+  if @history.redo(edit @current) { show_wet([]) }
 }

@@ -36,6 +36,7 @@ view ToolIcon(tool: Tool) {
     :brush => <Icon name={icons.brush}/>
     :shape => <Icon name={icons.lasso}/>
     :eraser => <Icon name={icons.eraser}/>
+    :pin => <Icon name={icons.pin}/>
   }
 }
 

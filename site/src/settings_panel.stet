@@ -1,0 +1,78 @@
+// The count of bubbles, the settings that decide it, and pictures to start from.
+import ./detail { Detail }
+import ./examples { Example }
+import ./poster { least_budget, most_budget }
+import ./studio
+
+pub view Settings() {
+  <aside class="panel settings" aria-label="Bubbles">
+    <Tally/>
+    <BudgetSlider/>
+    <section>
+      <h2>"Detail at borders and corners"</h2>
+      <div class="segmented" role="group" aria-label="Detail">
+        for level in Detail.all {
+          <button aria-pressed={studio.current.detail == level} on.click={studio.set_detail(level)}>
+            {level.label}
+          </button>
+        }
+      </div>
+    </section>
+    <section>
+      <h2>"Start again from"</h2>
+      <div class="pictures">
+        <button on.click={studio.start_from([])}>"Blank sheet"</button>
+        for example in Example.all {
+          <button on.click={studio.start_from(example.marks())}>{example.label}</button>
+        }
+      </div>
+    </section>
+  </aside>
+}
+
+view Tally() {
+  count = studio.current.foam.bubbles.size
+
+  <section role="status">
+    <p class="count">
+      <b>{count.with_commas()}</b> if count == 1 { " bubble" } else { " bubbles" }
+    </p>
+    <p class="covered">"{studio.current.percent_covered()}% of the paint is covered."</p>
+  </section>
+}
+
+// Refilling takes a moment, so it waits until the slider is let go. Its number keeps up meanwhile.
+view BudgetSlider() {
+  var dragged_to: Int? = none
+  live budget = @dragged_to else studio.current.foam.budget
+
+  <section>
+    <label class="slider">
+      <span>"Budget" <b aria-hidden="true">{@budget.with_commas()}</b></span>
+      <input
+        type="range"
+        aria-label="Budget"
+        min={least_budget}
+        max={most_budget}
+        step="50"
+        value={@budget}
+        on.input={@dragged_to = value}
+        on.change={
+          @dragged_to = none
+          studio.set_budget(value.clamp(least_budget, most_budget))
+        }
+        on.pointerup={if @dragged_to == studio.current.foam.budget { @dragged_to = none }}
+      />
+    </label>
+    <p class="spare">{spare_in_words()}</p>
+  </section>
+}
+
+fn spare_in_words() -> Text {
+  foam = studio.current.foam
+  if foam.spare() == 0 {
+    return "It's all spent. Raise it to give pops a full refill."
+  }
+
+  "{foam.spare().with_commas()} to spare, for refilling the bubbles that you pop."
+}
