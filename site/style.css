@@ -49,6 +49,7 @@ h1 { margin: 0 auto 0 0; font-size: 1.35rem; font-weight: 800; letter-spacing: -
 .shape { stroke-width: 1; stroke-linejoin: round }
 .cursor { fill: none; stroke: white; stroke-width: 1.5; filter: drop-shadow(0 0 1px black) }
 .burst { fill: none; opacity: 0; transform-box: fill-box; transform-origin: center; animation: burst 450ms ease-out }
+.ground { opacity: 0.35 }
 .wet { opacity: 0; animation: dry 1.4s cubic-bezier(0.1, 0.7, 0.4, 1) }
 
 /* A bubble doesn't overshoot as it inflates, since it would overlap its neighbors. */
@@ -100,6 +101,16 @@ h1 { margin: 0 auto 0 0; font-size: 1.35rem; font-weight: 800; letter-spacing: -
 .slider > span { display: flex; gap: 0 }
 .slider b { order: 1; margin-left: auto; font-variant-numeric: tabular-nums }
 .slider input { width: 100%; margin: 0 }
+
+.mixer { display: flex; justify-content: space-between; gap: 0.5rem }
+.mixer label { display: flex; align-items: center; gap: 0.4rem; font-weight: 400; white-space: nowrap }
+.mixer input { flex: none; width: 2rem; height: 2rem; min-height: 0; padding: 2px }
+
+.schemes { display: grid; grid-template-columns: 1fr 1fr; gap: 0.6rem }
+.schemes button { display: grid; gap: 0.25rem; font-size: 0.8125rem; text-align: center }
+.swatch { display: flex; justify-content: center; padding: 0.6rem 0; border-radius: 8px; box-shadow: 0 0 0 1px var(--line) }
+.swatch i { width: 0.95rem; height: 0.95rem; border-radius: 50% }
+[aria-pressed="true"] > .swatch { box-shadow: 0 0 0 2px var(--card), 0 0 0 4px var(--strong) }
 
 .settings { grid-area: settings }
 .settings section, .toolbox section { display: grid; gap: 0.5rem }

@@ -1,9 +1,10 @@
 // The pieces of the picture, as SVG.
 import ./circle { Circle, in_cells }
 import ./foam { Bubble }
-import ./ground { bare }
+import ./ground { Ground, bare, pot_count }
 import ./marks { Mark }
 import ./paints { Paints }
+import ./runs { path_of_pot, runs_of }
 
 // Each bubble is keyed by its circle, so only a new one inflates. They're in a fixed order, since a
 // browser restarts the animation of an element that's moved.
@@ -30,6 +31,15 @@ fn name_of(circle: Circle) -> Text { "{circle.x} {circle.y} {circle.radius}" }
 
 // The largest appear first, and the smallest about a second later.
 fn delay_in_ms(circle: Circle) -> Int { 480_000 / (circle.radius + 300) }
+
+// The very cells that the bubbles are held to.
+pub view PaintedGround(ground: Frozen<Ground>, paints: Paints) {
+  runs = runs_of(ground.value)
+
+  for pot in 1..=pot_count {
+    <path d={path_of_pot(runs, pot)} fill={paints.color(pot)}/>
+  }
+}
 
 pub view MarkPicture(mark: Mark, paints: Paints) {
   color = if mark.ink == bare { paints.paper } else { paints.color(mark.ink) }

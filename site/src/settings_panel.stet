@@ -18,6 +18,15 @@ pub view Settings() {
         }
       </div>
     </section>
+    <label>
+      <input
+        type="checkbox"
+        role="switch"
+        checked={studio.shows_paint}
+        on.change={studio.show_paint(checked)}
+      />
+      "Show the paint beneath"
+    </label>
     <section>
       <h2>"Start again from"</h2>
       <div class="pictures">

@@ -1,6 +1,6 @@
 // The sheet that's painted on.
 import ./circle { sheet_cells }
-import ./drawing { Bubbles, MarkPicture, Ring }
+import ./drawing { Bubbles, MarkPicture, PaintedGround, Ring }
 import ./hand
 import ./point { Point }
 import ./studio
@@ -49,6 +49,11 @@ pub view Sheet() {
     on.pointercancel={if not is_intruding(event) { hand.cancel() }}
     on.pointerleave={if hand.mark is none { @cursor = none }}
   >
+    if studio.shows_paint {
+      <Layer class="ground">
+        <PaintedGround ground={studio.current.foam.ground} paints={@paints}/>
+      </Layer>
+    }
     <Layer class="wet" key={studio.wet.serial}>
       for i, mark in studio.wet.marks key i { <MarkPicture mark={mark} paints={@paints}/> }
     </Layer>

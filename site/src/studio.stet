@@ -4,7 +4,7 @@ import ./detail { Detail }
 import ./examples { Example }
 import ./foam { Bubble }
 import ./marks { Mark }
-import ./paints { Scheme }
+import ./paints { Paints, Scheme }
 import ./poster { Budget, Poster }
 
 const first_budget = 1000
@@ -25,6 +25,10 @@ pub var wet = WetPaint { serial: 0, marks: Example.fish.marks() }
 
 // The bubble that was last popped, while it bursts.
 pub var bursting: Bubble? = none
+
+pub var shows_paint = false
+
+pub fn show_paint(is_shown: Bool) { @shows_paint = is_shown }
 
 fn change_to(take next: Poster) {
   @history.record(@current)
@@ -54,6 +58,10 @@ pub fn set_budget(budget: Budget) {
 
 pub fn set_detail(detail: Detail) {
   if detail != @current.detail { change_to(@current.with_detail(detail)) }
+}
+
+pub fn set_paints(take paints: Paints) {
+  if paints != @current.paints { change_to(Poster { ..@current, paints }) }
 }
 
 // Puts another picture on the sheet, and keeps the settings.

@@ -1,7 +1,10 @@
 // The tools and the paint pots.
+import colors { Color }
 import icons { Icon }
+import widgets/toasts
 import ./ground { pot_count }
 import ./hand { Tool }
+import ./paints { Scheme }
 import ./studio
 
 pub view Toolbox() {
@@ -28,6 +31,8 @@ pub view Toolbox() {
         on.input={hand.set_width(value)}
       />
     </label>
+    <Mixer/>
+    <Schemes/>
   </aside>
 }
 
@@ -50,6 +55,61 @@ view Pots() {
         style.background-color={studio.current.paints.color(pot)}
         on.click={hand.choose_pot(pot)}
       ></button>
+    }
+  </div>
+}
+
+view Mixer() {
+  // A new key puts the field back to its pot's color.
+  var refusals = 0
+
+  fn recolor_pot(color: Color) {
+    if studio.current.paints.with_color(hand.pot, color) is some(paints) {
+      studio.set_paints(paints)
+    } else {
+      toasts.show("Another pot already has that color.")
+      @refusals += 1
+    }
+  }
+
+  <section>
+    <h2>"Change a color"</h2>
+    <div class="mixer">
+      <label>
+        <input
+          type="color"
+          key={@refusals}
+          value={studio.current.paints.color(hand.pot)}
+          on.change={recolor_pot(value)}
+        />
+        "This paint"
+      </label>
+      <label>
+        <input
+          type="color"
+          value={studio.current.paints.paper}
+          on.change={studio.set_paints(studio.current.paints.with_paper(value))}
+        />
+        "Paper"
+      </label>
+    </div>
+  </section>
+}
+
+view Schemes() {
+  <div class="schemes" role="group" aria-label="Color scheme">
+    for scheme in Scheme.all {
+      paints = scheme.paints()
+      <button
+        class="plain"
+        aria-pressed={studio.current.paints == paints}
+        on.click={studio.set_paints(paints)}
+      >
+        <span class="swatch" style.background-color={paints.paper}>
+          for pot in [1, 2, 4, 6, 7] { <i style.background-color={paints.color(pot)}></i> }
+        </span>
+        {scheme.label}
+      </button>
     }
   </div>
 }
