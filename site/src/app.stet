@@ -1,5 +1,6 @@
 import icons { Icon }
 import widgets/toasts
+import ./downloads
 import ./hand
 import ./settings_panel { Settings }
 import ./sheet { Sheet }
@@ -26,6 +27,17 @@ view Page() {
         on.click={studio.step_forward()}
       >
         <Icon name={icons.redo_2}/>
+      </button>
+      <button
+        aria-label="Save PNG"
+        disabled={not downloads.has_bubbles}
+        on.click={downloads.save_png()}
+      >
+        "PNG"
+      </button>
+      <button class="primary" disabled={not downloads.has_bubbles} on.click={downloads.save_svg()}>
+        <Icon name={icons.download}/>
+        "Save SVG"
       </button>
     </header>
     <main>
