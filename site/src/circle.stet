@@ -1,4 +1,5 @@
 // Circles on the sheet. They're measured in whole ticks, so that no rule depends on rounding.
+import json { Json }
 
 // The sheet is a square of cells, and a cell is a square of ticks.
 pub const sheet_cells = 800
@@ -9,6 +10,7 @@ pub type Coordinate = Int where 0 <= it <= sheet_ticks
 pub type Radius = Int where 1 <= it <= sheet_ticks / 2
 
 pub data Circle { x: Coordinate, y: Coordinate, radius: Radius }
+pub Circle is Json
 
 // Whether the point is inside the circle. A point on the rim isn't.
 pub spec fn holds(circle: Circle, x: Int, y: Int) -> Bool {

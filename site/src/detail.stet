@@ -1,4 +1,5 @@
 // Where the budget is best spent.
+import json { Json }
 import math { tau }
 import ./circle { sheet_cells }
 import ./disc { Disc }
@@ -12,6 +13,8 @@ pub table Detail | label: Str | lean: F64 | boost: F64 | smallest: F64 {
   balanced       | "Balanced" | 2.0       | 5.0        | 1.7
   crisp          | "Crisp"    | 0.7       | 14.0       | 1.0
 }
+
+pub Detail is Json
 
 const lookout_cells = 6.0
 const lookouts: List<Point> = List.filled_by(16, i => heading(tau * F64(i) / 16.0))

@@ -1,4 +1,5 @@
 // The paint as level runs of one color, which is how it's drawn and stored.
+import json { Json }
 import ./circle { sheet_cells }
 import ./ground { Ground, Pot, bare }
 
@@ -6,6 +7,7 @@ pub type Edge = Int where 0 <= it <= sheet_cells
 
 // A run takes in its left cell, but not its right.
 pub data Run { row: Edge, left: Edge, right: Edge, pot: Pot }
+pub Run is Json
 
 pub fn runs_of(ground: Ground) -> List<Run> {
   var runs = List<Run>()

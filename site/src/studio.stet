@@ -1,4 +1,5 @@
 // The poster that's being made, and what its maker has in hand.
+import storage
 import extra/undo
 import ./detail { Detail }
 import ./examples { Example }
@@ -6,13 +7,16 @@ import ./foam { Bubble }
 import ./marks { Mark }
 import ./paints { Paints, Scheme }
 import ./poster { Budget, Poster }
+import ./stored { Stored, stored_form }
 
 const first_budget = 1000
 
 // Each step may hold a whole sheet of paint.
 const undo_steps = 60
 
-pub var current = Poster(Example.fish.marks(), first_budget, :balanced, Scheme.midnight.paints())
+live slot = storage.slot<Stored?>("poster", none, on.outside_change: follow_other_tab())
+
+pub var current = @slot.value?.to_poster() else first_poster()
 
 var history = undo.History<Poster>.new(max_steps: undo_steps)
 
@@ -21,7 +25,11 @@ pub live can_redo = @history.can_redo()
 
 // The newest marks show as wet paint while their bubbles grow. A new serial starts that afresh.
 pub data WetPaint { serial: Int, marks: List<Mark> }
-pub var wet = WetPaint { serial: 0, marks: Example.fish.marks() }
+
+pub var wet = WetPaint {
+  serial: 0,
+  marks: if @slot.value is none { Example.fish.marks() } else { [] },
+}
 
 // The bubble that was last popped, while it bursts.
 pub var bursting: Bubble? = none
@@ -30,9 +38,23 @@ pub var shows_paint = false
 
 pub fn show_paint(is_shown: Bool) { @shows_paint = is_shown }
 
+fn first_poster() -> Poster {
+  Poster(Example.fish.marks(), first_budget, :balanced, Scheme.midnight.paints())
+}
+
 fn change_to(take next: Poster) {
   @history.record(@current)
   @current = next
+  store()
+}
+
+fn store() { @slot.set(stored_form(@current)) }
+
+// Every tab shows the same poster. The history goes, or Undo would erase the other tab's work.
+fn follow_other_tab() {
+  @current = @slot.value?.to_poster() else return
+  @history.clear()
+  show_wet([])
 }
 
 fn show_wet(take marks: List<Mark>) {
@@ -71,9 +93,13 @@ pub fn start_from(marks: [Mark]) {
 }
 
 pub fn step_back() {
-  if @history.undo(edit @current) { show_wet([]) }
+  if not @history.undo(edit @current) { return }
+  show_wet([])
+  store()
 }
 
 pub fn step_forward() {
-  if @history.redo(edit @current) { show_wet([]) }
+  if not @history.redo(edit @current) { return }
+  show_wet([])
+  store()
 }

@@ -1,0 +1,39 @@
+// A poster as the browser keeps it between visits.
+import colors { Color }
+import json { Json }
+import ./circle { Circle }
+import ./detail { Detail }
+import ./foam { Foam }
+import ./paints { Paints }
+import ./poster { Budget, Poster }
+import ./runs { Run, ground_of, runs_of }
+
+pub data Stored {
+  paint: List<Run>,
+  circles: List<Circle>,
+  budget: Budget,
+  detail: Detail,
+  paper: Color,
+  pots: List<Color>,
+}
+
+pub Stored is Json
+
+pub fn stored_form(poster: Poster) -> Stored {
+  Stored {
+    paint: runs_of(poster.foam.ground.value),
+    circles: poster.foam.circles(),
+    budget: poster.foam.budget,
+    detail: poster.detail,
+    paper: poster.paints.paper,
+    pots: poster.paints.pots,
+  }
+}
+
+// What's stored may have been tampered with, so each circle has to pass the rules again.
+pub fn Stored.to_poster(self) -> Poster? {
+  paints = try Paints.of(@paper, @pots)
+  var foam = Foam(Frozen.of(ground_of(@paint)), @budget)
+  for circle in @circles { foam.add(circle) }
+  Poster { foam, detail: @detail, paints }
+}
