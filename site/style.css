@@ -31,6 +31,7 @@ html, body { margin: 0; background: var(--desk) }
 .app > header img { width: 2rem; height: 2rem }
 .app > main { grid-area: sheet }
 h1 { margin: 0 auto 0 0; font-size: 1.35rem; font-weight: 800; letter-spacing: -0.02em; color: var(--strong) }
+.actions { display: flex; gap: 0.4rem }
 .hint { margin: 0.7rem 0 0; text-align: center; font-size: 0.875rem; color: var(--quiet) }
 
 /* The sheet */
@@ -123,6 +124,11 @@ h2 { margin: 0; font: 500 0.875rem var(--font-sans) }
 .pictures { display: grid; grid-template-columns: 1fr 1fr; gap: 0.5rem }
 .pictures button { padding-inline: 0.25rem }
 
+.help { max-width: min(32rem, 100vw - 1.5rem) }
+.help h2 { font: 800 1.1rem var(--font-heading) }
+.help p { margin: 0.4rem 0 1rem }
+.help .shortcuts { margin-bottom: 1rem }
+
 /* On a narrow screen the panels go under the sheet. */
 @media (max-width: 62rem) {
   .app {
@@ -138,8 +144,9 @@ h2 { margin: 0; font: 500 0.875rem var(--font-sans) }
 
 @media (max-width: 36rem) {
   .app { grid-template: "header" "sheet" "tools" "settings" / minmax(0, 1fr) }
-  .app > header { gap: 0.25rem }
-  h1 { font-size: 1rem; line-height: 1.1 }
+  .app > header { flex-wrap: wrap; height: auto; padding: 0.6rem 0 }
+  .actions { width: 100% }
+  .actions > :nth-child(3) { margin-right: auto }
   .toolbox { margin-bottom: 0.75rem }
   .tools { grid-template-columns: repeat(4, 1fr) }
   .pots { grid-template-columns: repeat(8, 1fr); gap: 0.5rem }

@@ -1,44 +1,21 @@
 import icons { Icon }
 import widgets/toasts
+import widgets/tooltips
+import ./commands
 import ./downloads
 import ./hand
+import ./help { Help }
 import ./settings_panel { Settings }
 import ./sheet { Sheet }
 import ./studio
 import ./toolbox { Toolbox }
 
 view Page() {
-  <div class="app">
+  <div class="app" on.keydown={commands.press(event)}>
     <header>
       <img src="/icon.svg" alt=""/>
       <h1>"Bubbles in Every Gap"</h1>
-      <button
-        class="ghost icon"
-        aria-label="Undo"
-        disabled={not studio.can_undo}
-        on.click={studio.step_back()}
-      >
-        <Icon name={icons.undo_2}/>
-      </button>
-      <button
-        class="ghost icon"
-        aria-label="Redo"
-        disabled={not studio.can_redo}
-        on.click={studio.step_forward()}
-      >
-        <Icon name={icons.redo_2}/>
-      </button>
-      <button
-        aria-label="Save PNG"
-        disabled={not downloads.has_bubbles}
-        on.click={downloads.save_png()}
-      >
-        "PNG"
-      </button>
-      <button class="primary" disabled={not downloads.has_bubbles} on.click={downloads.save_svg()}>
-        <Icon name={icons.download}/>
-        "Save SVG"
-      </button>
+      <Actions/>
     </header>
     <main>
       <Sheet/>
@@ -46,6 +23,31 @@ view Page() {
     </main>
     <Toolbox/>
     <Settings/>
+    if commands.shows_help { <Help on.close={commands.show_help(false)}/> }
     <toasts.ToastList/>
+    <tooltips.Tooltips/>
   </div>
+}
+
+view Actions() {
+  <div class="actions">
+    <IconButton label="Undo" disabled={not studio.can_undo} on.click={studio.step_back()}>
+      <Icon name={icons.undo_2}/>
+    </IconButton>
+    <IconButton label="Redo" disabled={not studio.can_redo} on.click={studio.step_forward()}>
+      <Icon name={icons.redo_2}/>
+    </IconButton>
+    <IconButton label="Help" on.click={commands.show_help(true)}>
+      <Icon name={icons.circle_help}/>
+    </IconButton>
+    <button disabled={not downloads.has_bubbles} on.click={downloads.save_png()}>"Save PNG"</button>
+    <button class="primary" disabled={not downloads.has_bubbles} on.click={downloads.save_svg()}>
+      <Icon name={icons.download}/>
+      "Save SVG"
+    </button>
+  </div>
+}
+
+view IconButton(label: Str, children: view(), ...button) {
+  <button class="ghost icon" aria-label={label} data-tip={label} ...>children()</button>
 }

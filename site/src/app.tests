@@ -90,3 +90,18 @@ test "pops never go over the budget, and the page says when it's spent" {
   expect bubble_count(tab) == 50
   expect tab.is_visible("It's all spent. Raise it to give pops a full refill.")
 }
+
+test "the help opens and closes" {
+  tab = open_tab("/")
+  tab.press("?")
+  expect tab.is_visible("How it works")
+  tab.click("Got it")
+  expect not tab.is_visible("How it works")
+}
+
+test "the shortcuts still work after a slider has been used" {
+  tab = open_tab("/")
+  tab.type("Budget", "100")
+  tab.press_in("Budget", "ctrl+z")
+  expect bubble_count(tab) == 800 and tab.value("Budget") == "1000"
+}

@@ -5,20 +5,25 @@ import ./hand
 import ./point { Point }
 import ./studio
 
+// How many cells an arrow key moves the tool by.
+const key_step = 20.0
+const sheet_side = F64(sheet_cells)
+
 // Where the tool is, while it's over the sheet.
 var cursor: Point? = none
 
-// The pointer that began the mark. Any other, such as a palm on the screen, is ignored.
+// The pointer that began the mark, or none if the keyboard did. Any other pointer, such as a palm
+// on the screen, is ignored.
 var holder: Int? = none
 
 fn point_of(event: PointerEvent) -> Point {
-  Point { x: event.x / event.width, y: event.y / event.height } * F64(sheet_cells)
+  Point { x: event.x / event.width, y: event.y / event.height } * sheet_side
 }
 
 fn is_intruding(event: PointerEvent) -> Bool { hand.mark is not none and @holder != event.id }
 
 fn press_pointer(event: PointerEvent) {
-  if event.button != 0 or is_intruding(event) { return }
+  if event.button != 0 or (@holder is not none and is_intruding(event)) { return }
   @holder = event.id
   @cursor = point_of(event)
   hand.press(point_of(event))
@@ -36,13 +41,60 @@ fn lift_pointer(event: PointerEvent) {
   hand.lift()
 }
 
+fn press_key(event: KeyEvent) {
+  is_pointer_down = @holder is not none and hand.mark is not none
+  if is_pointer_down or event.ctrl or event.meta or event.alt { return }
+  match event.key {
+    "ArrowLeft" => nudge(-key_step, 0.0)
+    "ArrowRight" => nudge(key_step, 0.0)
+    "ArrowUp" => nudge(0.0, -key_step)
+    "ArrowDown" => nudge(0.0, key_step)
+    " " | "Enter" => if not event.repeat { press_or_lift() }
+    else => return
+  }
+
+  event.prevent_default()
+}
+
+fn cursor_or_middle() -> Point {
+  @cursor else Point { x: sheet_side / 2.0, y: sheet_side / 2.0 }
+}
+
+fn nudge(across: F64, down: F64) {
+  from = cursor_or_middle()
+  to = Point {
+    x: (from.x + across).clamp(0.0, sheet_side),
+    y: (from.y + down).clamp(0.0, sheet_side),
+  }
+
+  @cursor = to
+  hand.drag(to, false)
+}
+
+fn press_or_lift() {
+  @holder = none
+  @cursor = cursor_or_middle()
+  if hand.mark is none { hand.press(cursor_or_middle()) } else { hand.lift() }
+}
+
+// A mark can't be finished once the focus has gone, as it does when another window comes up.
+fn lose_focus() {
+  hand.cancel()
+  @cursor = none
+}
+
 pub view Sheet() {
   live paints = studio.current.paints
   live is_blank = studio.current.foam.bubbles.is_empty()
 
   <div
     class="sheet"
+    role="application"
+    aria-label="The sheet. Arrows move the tool, and Space puts it down and lifts it."
+    tabindex="0"
     style.background-color={@paints.paper}
+    on.keydown={press_key(event)}
+    on.blur={lose_focus()}
     on.pointerdown={press_pointer(event)}
     on.pointermove={move_pointer(event)}
     on.pointerup={lift_pointer(event)}

@@ -1,0 +1,24 @@
+import widgets/dialog
+import widgets/shortcuts
+import ./commands
+
+pub view Help(on.close) {
+  <dialog.Dialog class="help" aria-label="Help" on.close={on.close()}>
+    <h2>"How it works"</h2>
+    <p>
+      "The largest bubbles go along the middle of each shape, and smaller ones fill the gaps. "
+      "Corners, and borders between colors, get more than their share."
+    </p>
+    <p>
+      "A fifth of the budget is held back, so that a popped bubble can be refilled without moving "
+      "any other. Painting on a shape packs it afresh, so leave your popping until last."
+    </p>
+    <h2>"Keys"</h2>
+    <p>
+      "1 to 8 pick a paint. On the sheet, the arrows move the tool, and Space puts it down and "
+      "lifts it. Escape drops an unfinished mark."
+    </p>
+    <shortcuts.Sheet commands={commands.listed}/>
+    <button class="primary" on.click={on.close()}>"Got it"</button>
+  </dialog.Dialog>
+}

@@ -1,0 +1,98 @@
+import test_tabs { BrowserTab, css, open_blank_tab, open_tab }
+import ./page_helpers { blank_tab, bubble_count, drag_along, drawn, hold_along, point_at }
+
+with test_tabs
+
+test "a stroke shows while it's drawn, and turns into bubbles when it's let go" {
+  tab = blank_tab()
+  hold_along(tab, [(100, 300), (700, 300)])
+  expect tab.count(css(".overlay .stroke")) == 1 and bubble_count(tab) == 0
+  tab.pointer_up()
+  expect tab.count(css(".overlay .stroke")) == 0 and bubble_count(tab) > 20
+  expect drawn(tab, 1).y.is_near(300.0, 2.0) and drawn(tab, 1).radius.is_near(35.0, 1.0)
+}
+
+test "an interrupted stroke paints nothing" {
+  tab = blank_tab()
+  hold_along(tab, [(100, 300), (400, 300)])
+  tab.press(each("escape", "ctrl+z", "e"))
+  point_at(tab, 700, 300)
+  tab.pointer_up()
+  expect bubble_count(tab) == 0 and tab.count(css(".overlay .stroke")) == 0
+}
+
+test "a stroke that's let go beyond the sheet still counts" {
+  tab = blank_tab()
+  drag_along(tab, [(600, 300), (900, 300)])
+  expect bubble_count(tab) > 10
+}
+
+test "with Shift held, a stroke is a straight line from where it began" {
+  tab = blank_tab()
+  hold_along(tab, [(100, 300), (400, 700)])
+  tab.key_down("shift")
+  point_at(tab, 700, 300)
+  tab.pointer_up()
+  line = tab.bounding_box(css(".wet .stroke"))
+  expect line.height < 80.0 and line.width > 400.0
+}
+
+test "a click with the shape tool is explained, and isn't a step to undo" {
+  tab = open_tab("/")
+  tab.click("Shape")
+  drag_along(tab, [(700, 60)])
+  expect tab.is_visible("To fill a shape, drag all the way around its outline.")
+  expect tab.is_disabled("Undo")
+}
+
+fn blank_phone() -> BrowserTab {
+  tab = open_blank_tab()
+  tab.add_touch_screen()
+  tab.resize(424, 900)  // The sheet is then 400 pixels wide.
+  tab.visit("/")
+  tab.click("Blank sheet")
+  tab
+}
+
+test "a second finger neither bends nor ends the first one's stroke" {
+  tab = blank_phone()
+  tab.finger_down(css(".sheet"), 100.0, 100.0)
+  tab.finger_down(css(".sheet"), 300.0, 300.0, finger: 2)
+  tab.finger_move(css(".sheet"), 350.0, 300.0, finger: 2)
+  tab.finger_up(finger: 2)
+  expect bubble_count(tab) == 0
+  tab.finger_up()
+  expect bubble_count(tab) == 1 and drawn(tab, 1).is_about(200, 200, 35)
+  expect not tab.overflows_horizontally(css("html"))
+}
+
+test "a touch that the browser takes back paints nothing, and the next one works" {
+  tab = blank_phone()
+  tab.finger_down(css(".sheet"), 100.0, 100.0)
+  tab.cancel_touch()
+  expect bubble_count(tab) == 0
+  tab.tap(css(".sheet"))
+  expect drawn(tab, 1).is_about(400, 400, 35)
+}
+
+test "a poster can be painted, popped, undone and saved with the keys alone" {
+  tab = blank_tab()
+  tab.focus(css(".sheet"))
+  for key in ["7", "]", "right", "up", "up", "space", "space"] { tab.press(key) }
+  expect drawn(tab, 1).is_about(420, 360, 40) and drawn(tab, 1).color == "#3a9bff"
+  for key in ["p", "enter"] { tab.press(key) }
+  expect bubble_count(tab) > 5
+  tab.press("ctrl+z")
+  expect bubble_count(tab) == 1
+  tab.press("ctrl+shift+z")
+  tab.press("ctrl+s")
+  expect tab.downloads()[0].text().lines().size == bubble_count(tab) + 2 and bubble_count(tab) > 5
+}
+
+test "a mark from the keys is dropped when the focus leaves the sheet" {
+  tab = blank_tab()
+  tab.press_in(css(".sheet"), "space")
+  expect tab.count(css(".overlay .stroke")) == 1
+  tab.press("tab")
+  expect tab.count(css(".overlay .stroke")) == 0 and bubble_count(tab) == 0
+}
