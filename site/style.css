@@ -99,8 +99,8 @@ h1 { margin: 0 auto 0 0; font-size: 1.35rem; font-weight: 800; letter-spacing: -
 .pot { width: 100%; aspect-ratio: 1; min-height: 0; border-radius: 50%; box-shadow: inset 0 0 0 1px rgb(128 128 128 / 0.35) }
 .pot[aria-pressed="true"] { box-shadow: 0 0 0 2px var(--card), 0 0 0 4.5px var(--strong) }
 
-.slider > span { display: flex; gap: 0 }
-.slider b { order: 1; margin-left: auto; font-variant-numeric: tabular-nums }
+.slider > span { display: flex; justify-content: space-between; margin: 0; padding: 0 }
+.slider b { font-variant-numeric: tabular-nums }
 .slider input { width: 100%; margin: 0 }
 
 .mixer { display: flex; justify-content: space-between; gap: 0.5rem }
@@ -108,7 +108,7 @@ h1 { margin: 0 auto 0 0; font-size: 1.35rem; font-weight: 800; letter-spacing: -
 .mixer input { flex: none; width: 2rem; height: 2rem; min-height: 0; padding: 2px }
 
 .schemes { display: grid; grid-template-columns: 1fr 1fr; gap: 0.6rem }
-.schemes button { display: grid; gap: 0.25rem; font-size: 0.8125rem; text-align: center }
+.schemes button { display: grid; grid-template-columns: 1fr; gap: 0.25rem; font-size: 0.8125rem; text-align: center }
 .swatch { display: flex; justify-content: center; padding: 0.6rem 0; border-radius: 8px; box-shadow: 0 0 0 1px var(--line) }
 .swatch i { width: 0.95rem; height: 0.95rem; border-radius: 50% }
 [aria-pressed="true"] > .swatch { box-shadow: 0 0 0 2px var(--card), 0 0 0 4px var(--strong) }
@@ -117,7 +117,6 @@ h1 { margin: 0 auto 0 0; font-size: 1.35rem; font-weight: 800; letter-spacing: -
 .settings section, .toolbox section { display: grid; gap: 0.5rem }
 .settings p { margin: 0; font-size: 0.8125rem; line-height: 1.35; color: var(--quiet) }
 .settings .count b { font-size: 2.25rem; line-height: 1; letter-spacing: -0.03em; color: var(--strong) }
-.settings .spare { min-height: 2lh }
 .settings .segmented { display: flex; width: 100% }
 .settings .segmented button { flex: 1; padding-inline: 0.4rem }
 h2 { margin: 0; font: 500 0.875rem var(--font-sans) }
@@ -126,7 +125,7 @@ h2 { margin: 0; font: 500 0.875rem var(--font-sans) }
 
 .help { max-width: min(32rem, 100vw - 1.5rem) }
 .help h2 { font: 800 1.1rem var(--font-heading) }
-.help p { margin: 0.4rem 0 1rem }
+.help p { margin: 0.4rem 0 1rem; color: inherit }
 .help .shortcuts { margin-bottom: 1rem }
 
 /* On a narrow screen the panels go under the sheet. */
@@ -139,7 +138,9 @@ h2 { margin: 0; font: 500 0.875rem var(--font-sans) }
     padding: 0 0.75rem 1.5rem;
   }
 
-  .hint { min-height: 2lh; margin: 0.5rem 0 0.25rem }
+  .hint { margin-bottom: 0.7rem }
+  .tools { grid-template-columns: repeat(4, 1fr) }
+  .pots { grid-template-columns: repeat(8, 1fr); gap: 0.5rem }
 }
 
 @media (max-width: 36rem) {
@@ -148,6 +149,4 @@ h2 { margin: 0; font: 500 0.875rem var(--font-sans) }
   .actions { width: 100% }
   .actions > :nth-child(3) { margin-right: auto }
   .toolbox { margin-bottom: 0.75rem }
-  .tools { grid-template-columns: repeat(4, 1fr) }
-  .pots { grid-template-columns: repeat(8, 1fr); gap: 0.5rem }
 }

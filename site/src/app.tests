@@ -13,6 +13,7 @@ test "the page opens on a picture that's made of bubbles, with nothing to undo" 
 test "a blank sheet invites a stroke, and a dab becomes a bubble of the brush's size and color" {
   tab = blank_tab()
   expect tally(tab) == "0 bubbles" and tab.is_visible(css(".invitation"))
+  expect tab.is_visible("Nothing is painted yet.")
   tab.click("Paint 6")
   tab.type("Brush size", "200")
   drag_along(tab, [(680, 105)])
@@ -58,6 +59,13 @@ test "starting from another picture can be undone and redone" {
   expect drawn(tab, 1) == fish
   tab.click("Redo")
   expect drawn(tab, 1) == sun
+}
+
+test "clearing the sheet twice is one step" {
+  tab = blank_tab()
+  tab.click("Blank sheet")
+  tab.click("Undo")
+  expect bubble_count(tab) == 800
 }
 
 test "a pop replaces its bubble with smaller ones, and leaves the others where they were" {

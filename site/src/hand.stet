@@ -6,10 +6,10 @@ import ./point { Point }
 import ./studio
 
 pub table Tool | label: Str | hint: Str {
-  brush        | "Brush"    | "Drag to paint, and let go to see the bubbles. Hold Shift for a straight line."
-  shape        | "Shape"    | "Drag around an outline. It closes and fills when you let go."
-  eraser       | "Eraser"   | "Drag to take paint away. The bubbles settle into what's left."
-  pin          | "Pop"      | "Click a bubble to pop it. Its space refills, and the rest stay put."
+  brush        | "Brush"    | "Drag to paint, and let go to watch it fill with bubbles."
+  shape        | "Shape"    | "Drag around an outline, and let go to fill it."
+  eraser       | "Eraser"   | "Drag to take paint away. What's left fills again."
+  pin          | "Pop"      | "Pop a bubble to refill its space. The rest stay put."
 }
 
 pub const thinnest = 10

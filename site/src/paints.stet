@@ -36,7 +36,7 @@ pub table Scheme | label: Str   | paper: Str | pots: Str {
   midnight       | "Midnight"   | "#14172e"  | "#fff3d6 #ffc93c #ff8a3d #f2473f #ff7eb6 #2fc99a #3a9bff #8a6cf5"
   print_shop     | "Print shop" | "#f7efdf"  | "#22263f #f2b01e #f0682b #d1273b #f08fa8 #138a72 #1f66c1 #6b4a9e"
   orchard        | "Orchard"    | "#1d2b24"  | "#f4ecd0 #e6c35c #dd8f45 #c2553d #e3a598 #8fb565 #5fa8a0 #9a7aa8"
-  porcelain      | "Porcelain"  | "#fbfcfe"  | "#0d1f4d #8fb8ea #2f63c4 #173a8f #6f8fd6 #58aebd #a9cdee #4b4fae"
+  porcelain      | "Porcelain"  | "#fbfcfe"  | "#0d1f4d #d9b45b #2f63c4 #173a8f #9dbdee #3f9aa8 #6b97e0 #6a62b8"
 }
 
 pub fn Scheme.paints(self) -> Paints {

@@ -75,7 +75,7 @@ pub fn Poster.with_pop(self, index: Size, seed: Int) -> Poster {
   popped = others.remove(index)
 
   // A larger bubble earns a larger refill, but no pop takes over half of what's spare.
-  count = 1 + min(4 + popped.radius / cell_ticks / 2, @foam.spare().ceil_div(2))
+  count = 1 + min(3 + popped.radius / cell_ticks / 3, @foam.spare().ceil_div(2))
   foam.pop(index, refill(@foam.ground, @detail, others, popped, count, seed))
   Poster { ..self, foam }
 }
@@ -98,9 +98,9 @@ fn filled(
   foam
 }
 
-// How much of the paint is under a bubble, as a whole percentage.
-pub fn Poster.percent_covered(self) -> Int {
+// How much of the paint is under a bubble, as a whole percentage. It's none if there's no paint.
+pub fn Poster.percent_covered(self) -> Int? {
   painted = @foam.ground.painted_cells()
   area = pi * @foam.bubbles.sum(bubble => in_cells(bubble.circle.radius).powi(2))
-  if painted == 0 { 0 } else { (100.0 * area / F64(painted)).floor().to_int_clamped(0, 100) }
+  if painted == 0 { none } else { (100.0 * area / F64(painted)).floor().to_int_clamped(0, 100) }
 }

@@ -40,13 +40,18 @@ pub view Settings() {
 }
 
 view Tally() {
-  count = studio.current.foam.bubbles.size
+  live count = studio.current.foam.bubbles.size
 
   <section role="status">
     <p class="count">
-      <b>{count.with_commas()}</b> if count == 1 { " bubble" } else { " bubbles" }
+      <b>{@count.with_commas()}</b> if @count == 1 { " bubble" } else { " bubbles" }
     </p>
-    <p class="covered">"{studio.current.percent_covered()}% of the paint is covered."</p>
+    <p class="covered">
+      match studio.current.percent_covered() {
+        some(percent) => "{percent}% of the paint is covered."
+        none => "Nothing is painted yet."
+      }
+    </p>
   </section>
 }
 

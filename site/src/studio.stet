@@ -43,6 +43,7 @@ fn first_poster() -> Poster {
 }
 
 fn change_to(take next: Poster) {
+  if next == @current { return }
   @history.record(@current)
   @current = next
   store()
@@ -82,9 +83,7 @@ pub fn set_detail(detail: Detail) {
   if detail != @current.detail { change_to(@current.with_detail(detail)) }
 }
 
-pub fn set_paints(take paints: Paints) {
-  if paints != @current.paints { change_to(Poster { ..@current, paints }) }
-}
+pub fn set_paints(take paints: Paints) { change_to(Poster { ..@current, paints }) }
 
 // Puts another picture on the sheet, and keeps the settings.
 pub fn start_from(marks: [Mark]) {
