@@ -113,3 +113,13 @@ test "the shortcuts still work after a slider has been used" {
   tab.press_in("Budget", "ctrl+z")
   expect bubble_count(tab) == 800 and tab.value("Budget") == "1000"
 }
+
+test "random use neither breaks the page nor goes over the budget" {
+  set_time_limit(3m)
+  tab = open_tab("/")
+  for _ in 0..6 {
+    tab.run_random_steps(10)
+    if tab.is_visible("Got it") { tab.click("Got it") }
+    expect bubble_count(tab) <= (tab.value("Budget").to_int() else 0)
+  }
+}
