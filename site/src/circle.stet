@@ -40,18 +40,17 @@ proof fn triangle_inequality(ux: Int, uy: Int, r: Int, vx: Int, vy: Int, s: Int)
 
   (u, v) = (ux * ux + uy * uy, vx * vx + vy * vy)
   (dot, cross) = (ux * vx + uy * vy, ux * vy - uy * vx)
-  prove dot * dot + cross * cross == u * v
   bounded_by_product(dot, cross, u, v, r, s)
 }
 
+// This is the Cauchy-Schwarz inequality, where u and v are the squares of two lengths.
 proof fn bounded_by_product(dot: Int, cross: Int, u: Int, v: Int, r: Int, s: Int) {
   require r > 0, s > 0, 0 <= u <= r * r, 0 <= v <= s * s, dot * dot + cross * cross == u * v
   claim dot <= r * s
 
+  // dot² is at most u * v, which is at most r² * v, and so at most r² * s².
   mul_monotonic(u, r * r, v)
   mul_monotonic(v, s * s, r * r)
-  prove v * (r * r) == (r * r) * v and (s * s) * (r * r) == (r * s) * (r * s)
-  if dot > r * s { squares_grow(r * s, dot) }
 }
 
 pub proof fn squares_grow(small: Int, large: Int) {

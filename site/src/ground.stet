@@ -69,8 +69,6 @@ pub fn Ground.supports(self, circle: Circle) -> Bool {
     }
 
     for column in left..right {
-      invariant every before in left..column { not @spills_into(circle, before, row) }
-
       if @spills_into(circle, column, row) { return false }
     }
   }
@@ -81,10 +79,6 @@ pub fn Ground.supports(self, circle: Circle) -> Bool {
     }
   } by {
     reaches_the_cell_of_each_point(circle, at_x, at_y)
-    if holds(circle, at_x, at_y) {
-      prove top <= at_y / cell_ticks < bottom and left <= at_x / cell_ticks < right
-      prove not @spills_into(circle, at_x / cell_ticks, at_y / cell_ticks)
-    }
   }
 
   true
@@ -103,6 +97,7 @@ proof fn reaches_the_cell_of_each_point(circle: Circle, x: Int, y: Int) {
     reaches_into(circle, x / cell_ticks, y / cell_ticks)
   }
 
+  // On each axis, the point is within the radius, and is no nearer than its cell's nearest part.
   if (x - circle.x).abs() >= circle.radius { squares_grow(circle.radius, x - circle.x) }
   if (y - circle.y).abs() >= circle.radius { squares_grow(circle.radius, y - circle.y) }
   if 0 <= x < sheet_ticks and 0 <= y < sheet_ticks {
