@@ -146,7 +146,9 @@ h2 { margin: 0; font: 500 0.875rem var(--font-sans) }
 @media (max-width: 36rem) {
   .app { grid-template: "header" "sheet" "tools" "settings" / minmax(0, 1fr) }
   .app > header { flex-wrap: wrap; height: auto; padding: 0.6rem 0 }
-  .actions { width: 100% }
+  .actions { width: 100%; gap: 0.2rem }
+  .actions > :not(.icon) { padding-inline: 0.55rem; font-size: 0.875rem }
+  .actions .primary svg { display: none }
   .actions > :nth-child(3) { margin-right: auto }
   .toolbox { margin-bottom: 0.75rem }
 }

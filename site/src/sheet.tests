@@ -96,3 +96,12 @@ test "a mark from the keys is dropped when the focus leaves the sheet" {
   tab.press("tab")
   expect tab.count(css(".overlay .stroke")) == 0 and bubble_count(tab) == 0
 }
+
+test "the header's buttons fit a small phone" {
+  tab = open_blank_tab()
+  tab.add_touch_screen()
+  tab.resize(340, 700)
+  tab.visit("/")
+  save = tab.bounding_box("Save SVG")
+  expect save.x + save.width <= 340.0
+}
