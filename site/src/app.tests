@@ -49,6 +49,13 @@ test "a level of detail repacks the picture, and choosing it twice is one step" 
   expect drawn(tab, 1) == before and tab.is_disabled("Undo")
 }
 
+test "when the gaps run out before the budget, the page points to the detail" {
+  tab = open_tab("/")
+  tab.click("Loose")
+  spare = 1000 - bubble_count(tab)
+  expect tab.is_visible("{spare} to spare. More detail can spend them on smaller gaps.")
+}
+
 test "starting from another picture can be undone and redone" {
   tab = open_tab("/")
   fish = drawn(tab, 1)

@@ -84,6 +84,9 @@ pub fn Poster.with_pop(self, index: Size, seed: Int) -> Poster {
 // is held back for that.
 fn first_fill(budget: Size) -> Size { budget - budget / 5 }
 
+// Whether the gaps ran out before the budget did.
+pub fn Poster.is_out_of_gaps(self) -> Bool { 0 < @foam.bubbles.size < first_fill(@foam.budget) }
+
 fn filled(
   ground: Frozen<Ground>,
   budget: Size,

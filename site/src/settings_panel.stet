@@ -88,5 +88,9 @@ fn spare_in_words() -> Text {
     return "It's all spent. Raise it to give pops a full refill."
   }
 
+  if studio.current.is_out_of_gaps() and studio.current.detail != :crisp {
+    return "{foam.spare().with_commas()} to spare. More detail can spend them on smaller gaps."
+  }
+
   "{foam.spare().with_commas()} to spare, for refilling the bubbles that you pop."
 }
