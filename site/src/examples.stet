@@ -57,12 +57,12 @@ fn fish() -> List<Mark> {
 
 fn sunset() -> List<Mark> {
   [
-    brush(orange, 520, [(430, 330)]),
-    brush(yellow, 380, [(430, 330)]),
-    brush(pink, 46, [(60, 150), (230, 150)]),
-    brush(pink, 36, [(140, 115), (190, 115)]),
-    brush(pink, 40, [(640, 250), (760, 250)]),
-    shape(violet, [[(0, 540)], [(110, 330)], [(180, 440)], [(225, 390)], [(330, 540)]]),
+    brush(orange, 460, [(290, 330)]),
+    brush(yellow, 330, [(290, 330)]),
+    brush(pink, 46, [(50, 85), (200, 85)]),
+    brush(pink, 36, [(110, 55), (155, 55)]),
+    brush(pink, 40, [(680, 120), (765, 120)]),
+    shape(violet, [[(0, 540)], [(0, 470)], [(85, 350)], [(170, 480)], [(210, 445)], [(290, 540)]]),
     shape(blue, [
       [(0, 520), (200, 535), (400, 515), (600, 535), (800, 520)],
       [(800, 690), (600, 670), (400, 700), (200, 670), (0, 690)],
@@ -72,9 +72,9 @@ fn sunset() -> List<Mark> {
       [(800, 800)],
       [(0, 800)],
     ]),
-    shape(cream, [[(565, 210)], [(565, 520)], [(400, 520), (500, 380), (565, 210)]]),
-    shape(cream, [[(585, 290)], [(585, 520)], [(700, 520)]]),
-    shape(red, [[(385, 540)], [(725, 540)], [(665, 620)], [(440, 620)]]),
+    shape(cream, [[(625, 130)], [(625, 480)], [(450, 480), (555, 330), (625, 130)]]),
+    shape(cream, [[(643, 230)], [(643, 480)], [(770, 480)]]),
+    shape(red, [[(425, 495)], [(785, 495)], [(720, 590)], [(490, 590)]]),
   ]
 }
 
