@@ -30,6 +30,16 @@ test "the largest bubbles are strung along the middle of a stroke" {
   expect circles.all(circle => circles.any(other => are_touching(circle, other)))
 }
 
+test "along a slanting stroke, only the two ends begin without a neighbor to touch" {
+  circles = pack(painted([stroke(1, 40, [(50, 100), (750, 630)])]), :balanced, [], 22)
+  var loners = 0
+  for i, circle in circles {
+    if not circles[..i].any(earlier => are_touching(circle, earlier)) { loners += 1 }
+  }
+
+  expect loners <= 2
+}
+
 test "every separate shape gets its bubble before any gap is filled" {
   ground = painted([
     stroke(1, 150, [(100, 100), (235, 100)]),

@@ -65,6 +65,12 @@ test "each seed refills a lone bubble in its own way" {
   expect new_circles(before, before.with_pop(0, 1)) != new_circles(before, before.with_pop(0, 2))
 }
 
+test "a pop's refill outlasts a mark on another shape" {
+  popped = poster_of([stroke(1, 200, [(300, 300)])], 1000).with_pop(0, 1)
+  later = popped.after(stroke(2, 100, [(650, 650)]))
+  expect popped.foam.bubbles.all(bubble => later.foam.bubbles.has(bubble))
+}
+
 test "once pops have spent the budget, a pop still leaves a bubble, and a larger budget keeps them" {
   var poster = poster_of(Example.fish.marks(), 100)
   for seed in 0..8 { poster = poster.with_pop(0, seed) }

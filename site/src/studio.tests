@@ -14,6 +14,14 @@ test "a reload brings back the poster as it was last seen, even after Undo" {
   expect bubble_count(tab) == 160 and drawn(tab, 1) == largest and tab.value("Budget") == "200"
 }
 
+test "a step that's redone is kept too" {
+  tab = blank_tab()
+  tab.click("Undo")
+  tab.click("Redo")
+  tab.reload()
+  expect bubble_count(tab) == 0
+}
+
 test "a blank sheet stays blank after a reload" {
   tab = blank_tab()
   tab.reload()
