@@ -1,4 +1,4 @@
-// The poster that's being made, and what its maker has in hand.
+// The poster that's being made, with its history and its copy in the browser's storage.
 import storage
 import extra/undo
 import ./detail { Detail }
