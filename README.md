@@ -36,9 +36,9 @@ decides which are let in. That goes for a poster that's read back from storage t
 - The count never exceeds the budget.
 - A pop leaves every other bubble's place, size and color as they were. The popped circle isn't in
   the refill, and each new circle takes some of its space.
-- No paint covers more of a circle's ground than the one that it has. Ground is measured at an even
-  lattice of points, at most a cell apart and closer under a small circle, so a near tie may go
-  either way. The lattice's spacing is only tested.
+- No paint covers more of a circle's ground than the one that it has, and a tie goes to the lower
+  pot. Ground is counted in squares a hundredth of a cell wide, by whether their middles are in the
+  circle.
 - No two pots hold the same color.
 
 **Only tested:**
@@ -46,6 +46,8 @@ decides which are let in. That goes for a poster that's read back from storage t
 - That the paint gets filled at all, and well: the largest circles go along the middle, circles
   touch their neighbors to a twentieth of a cell, borders and corners get extra, and a pop is
   refilled. A shape's first bubble has no neighbor, and on a tight budget others may lack one.
+- That counting those squares agrees with a circle's true area. The chosen paint may trail another
+  by 0.2% of the circle at most, or 0.5% if its radius is between half a cell and one.
 - That a gesture paints the right cells, and that a click pops the bubble under it.
 - That the page and the SVG show the circles that the rules accepted. Of the PNG, only the size is
   tested.
@@ -59,7 +61,7 @@ It's all in site/src.
 
 | Part | Files |
 |-|-|
-| The proved rules | circle, ground, survey, foam, paints |
+| The proved rules | circle, overlap, ground, survey, foam, paints |
 | The search | packing, room, middles, detail, disc, point |
 | A poster and its changes | poster, marks, changes, examples |
 | Files and storage | svg_file, stored, runs, downloads |

@@ -1,5 +1,6 @@
 // The paint on the sheet, and what a circle finds beneath it.
 import ./circle { Circle, cell_ticks, holds, sheet_cells, sheet_ticks, squares_grow }
+import ./overlap { distance_to_cell, reaches_into }
 
 pub const pot_count = 8
 pub const bare = 0
@@ -32,18 +33,12 @@ pub fn Ground.paint(edit self, column: Int, row: Int, ink: Ink) {
 pub fn Ground.painted_cells(self) -> Size { @cells.count(cell => cell != bare) }
 
 // The ink at a point that's given in ticks.
-pub spec fn ink_at(ground: Ground, x: Int, y: Int) -> Int {
+spec fn ink_at(ground: Ground, x: Int, y: Int) -> Int {
   if 0 <= x < sheet_ticks and 0 <= y < sheet_ticks {
     ground.cells[y / cell_ticks * sheet_cells + x / cell_ticks]
   } else {
     bare
   }
-}
-
-pub fn Ground.ink_at_point(self, x: Int, y: Int) -> Ink {
-  claim result == ink_at(self, x, y)
-
-  if x < 0 or y < 0 { bare } else { @ink(x / cell_ticks, y / cell_ticks) }
 }
 
 pub spec fn is_on_paint(ground: Ground, circle: Circle) -> Bool {
@@ -104,14 +99,4 @@ proof fn reaches_the_cell_of_each_point(circle: Circle, x: Int, y: Int) {
     squares_grow(distance_to_cell(circle.x, x / cell_ticks), x - circle.x)
     squares_grow(distance_to_cell(circle.y, y / cell_ticks), y - circle.y)
   }
-}
-
-fn reaches_into(circle: Circle, column: Int, row: Int) -> Bool {
-  (across, down) = (distance_to_cell(circle.x, column), distance_to_cell(circle.y, row))
-  across * across + down * down < circle.radius * circle.radius
-}
-
-// How far it is along one axis from `at` to the nearest part of a cell.
-fn distance_to_cell(at: Int, cell: Int) -> Int {
-  max(0, max(cell * cell_ticks - at, at - (cell + 1) * cell_ticks))
 }

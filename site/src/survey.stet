@@ -1,37 +1,53 @@
-// Which paint covers most of a circle's ground. It's measured at a square lattice of points around
-// the circle's center. They're never more than a cell apart, and are closer under a small circle.
-import ./circle { Circle, cell_ticks, holds }
-import ./ground { Ground, Pot, ink_at, pot_count }
+// Which paint covers most of a circle's ground. Areas are in square ticks.
+import ./circle { Circle, cell_ticks, sheet_cells }
+import ./ground { Ground, Pot, pot_count }
+import ./overlap {
+  cell_area, count_overlap, covers_cell, distance_to_cell, overlap, overlap_beyond_reach,
+  overlap_off_the_rim, reaches_into,
+}
 
-const least_steps_to_rim = 12
-
-fn spacing(circle: Circle) -> Int { (circle.radius / least_steps_to_rim).clamp(1, cell_ticks) }
-
-// How many of the lattice's points in the circle have this ink.
+// How much of the circle lies on this ink.
 spec fn share(ground: Ground, circle: Circle, ink: Int) -> Int {
-  steps = circle.radius / spacing(circle)
-  range_list(-steps, steps + 1).sum(row => share_of_row(ground, circle, ink, row))
+  share_above(ground, circle, ink, sheet_cells)
 }
 
-spec fn share_of_row(ground: Ground, circle: Circle, ink: Int, row: Int) -> Int {
-  steps = circle.radius / spacing(circle)
-  range_list(-steps, steps + 1).count(column => has_ink(ground, circle, ink, column, row))
+spec fn share_above(ground: Ground, circle: Circle, ink: Int, end: Int) -> Int {
+  range_list(0, end).sum(row => share_left_of(ground, circle, ink, sheet_cells, row))
 }
 
-spec fn has_ink(ground: Ground, circle: Circle, ink: Int, column: Int, row: Int) -> Bool {
-  (x, y) = (circle.x + column * spacing(circle), circle.y + row * spacing(circle))
-  holds(circle, x, y) and ink_at(ground, x, y) == ink
+spec fn share_left_of(ground: Ground, circle: Circle, ink: Int, end: Int, row: Int) -> Int {
+  range_list(0, end).sum(column => {
+    if ground.ink(column, row) == ink { overlap(circle, column, row) } else { 0 }
+  })
 }
 
+// In a tie, the pot with the lowest number wins, so a circle has just one such pot.
 pub spec fn covers_most(ground: Ground, circle: Circle, pot: Pot) -> Bool {
-  every other in 1..=pot_count { share(ground, circle, other) <= share(ground, circle, pot) }
+  every other in 1..=pot_count {
+    (theirs, ours) = (share(ground, circle, other), share(ground, circle, pot))
+    theirs < ours or (theirs == ours and other >= pot)
+  }
 }
 
-// In a tie, the pot with the lowest number wins.
+// Counting along the rim is slow, so it's only done where the rim could change the winner.
 pub fn commonest_pot(ground: Ground, circle: Circle) -> Pot {
   claim covers_most(ground, circle, result)
 
-  shares = count_inks(ground, circle)
+  rough = survey(ground, circle, counts_rim: false)
+  likely = leader(rough.most)
+  for other in 1..=pot_count {
+    if other != likely and rough.most[other] >= rough.least[likely] {
+      return leader(survey(ground, circle, counts_rim: true).most)
+    }
+  }
+
+  likely
+}
+
+type ByInk = [Int; pot_count + 1]
+type Shares { least: ByInk, most: ByInk }
+
+fn leader(shares: ByInk) -> Pot {
   var best: Pot = 1
   for pot in 2..=pot_count {
     if shares[pot] > shares[best] { best = pot }
@@ -40,31 +56,86 @@ pub fn commonest_pot(ground: Ground, circle: Circle) -> Pot {
   best
 }
 
-fn count_inks(ground: Ground, circle: Circle) -> [Int; pot_count + 1] {
-  claim every ink in 1..=pot_count { result[ink] == share(ground, circle, ink) }
-
-  var shares = [0; pot_count + 1]
-  step = spacing(circle)
-  steps = circle.radius / step
-  for row in -steps..steps + 1 {
-    invariant every ink in 1..=pot_count {
-      shares[ink] == range_list(-steps, row).sum(above => share_of_row(ground, circle, ink, above))
-    }
-
-    spec earlier = shares
-    for column in -steps..steps + 1 {
-      invariant every ink in 1..=pot_count {
-        shares[ink]
-          == earlier[ink]
-            + range_list(-steps, column).count(before => has_ink(ground, circle, ink, before, row))
-      }
-
-      (across, down) = (column * step, row * step)
-      if across * across + down * down < circle.radius * circle.radius {
-        shares[ground.ink_at_point(circle.x + across, circle.y + down)] += 1
-      }
-    }
+// Bounds on each ink's share. They meet if the rim is counted.
+fn survey(ground: Ground, circle: Circle, counts_rim: Bool) -> Shares {
+  claim every ink in 1..=pot_count {
+    result.least[ink] <= share(ground, circle, ink) <= result.most[ink]
   }
 
-  shares
+  claim if counts_rim {
+    every ink in 1..=pot_count { result.least[ink] == result.most[ink] }
+  }
+
+  var least = [0; pot_count + 1], most = [0; pot_count + 1]
+  (top, bottom) = cells_within(circle.y, circle.radius)
+  (left, right) = cells_within(circle.x, circle.radius)
+  proof rows_add_nothing(ground, circle, 0, top)
+  for row in top..bottom {
+    invariant every ink in 1..=pot_count {
+      least[ink] <= share_above(ground, circle, ink, row) <= most[ink]
+    }
+
+    proof columns_add_nothing(ground, circle, row, 0, left)
+    for column in left..right {
+      invariant every ink in 1..=pot_count {
+        least[ink]
+          <= share_above(ground, circle, ink, row) + share_left_of(ground, circle, ink, column, row)
+          <= most[ink]
+      }
+
+      proof overlap_off_the_rim(circle, column, row)
+      if not reaches_into(circle, column, row) { continue }
+      under = ground.ink(column, row)
+      if covers_cell(circle, column, row) {
+        least[under] += cell_area
+        most[under] += cell_area
+      } else if counts_rim {
+        area = count_overlap(circle, column, row)
+        least[under] += area
+        most[under] += area
+      } else {
+        most[under] += cell_area
+      }
+    }
+
+    proof columns_add_nothing(ground, circle, row, right, sheet_cells)
+  }
+
+  proof rows_add_nothing(ground, circle, bottom, sheet_cells)
+  Shares { least, most }
+}
+
+// Along one axis, the first of the sheet's cells that's within reach, and the one after the last.
+fn cells_within(center: Int, reach: Int) -> (Int, Int) {
+  (max(center - reach, 0) / cell_ticks, min((center + reach) / cell_ticks + 1, sheet_cells))
+}
+
+// The rows and columns that are out of the circle's reach can be skipped.
+proof fn rows_add_nothing(ground: Ground, circle: Circle, from: Int, to: Int) {
+  require 0 <= from <= to
+  require every row in from..to { distance_to_cell(circle.y, row) >= circle.radius }
+  claim every ink in 1..=pot_count {
+    share_above(ground, circle, ink, to) == share_above(ground, circle, ink, from)
+  }
+
+  if from < to {
+    rows_add_nothing(ground, circle, from, to - 1)
+    columns_add_nothing(ground, circle, to - 1, 0, sheet_cells)
+  }
+}
+
+proof fn columns_add_nothing(ground: Ground, circle: Circle, row: Int, from: Int, to: Int) {
+  require 0 <= from <= to
+  require every column in from..to {
+    max(distance_to_cell(circle.x, column), distance_to_cell(circle.y, row)) >= circle.radius
+  }
+
+  claim every ink in 1..=pot_count {
+    share_left_of(ground, circle, ink, to, row) == share_left_of(ground, circle, ink, from, row)
+  }
+
+  if from < to {
+    columns_add_nothing(ground, circle, row, from, to - 1)
+    overlap_beyond_reach(circle, to - 1, row)
+  }
 }
