@@ -32,7 +32,8 @@ decides which are let in. That goes for a poster that's read back from storage t
 **Proved,** for every poster:
 
 - No two circles overlap, so no spot is covered twice.
-- No circle spills onto a bare cell or off the sheet.
+- No circle spills onto a bare cell or off the sheet, by however little. One that keeps this rule,
+  overlaps no other and is within the budget is never refused.
 - The count never exceeds the budget.
 - A pop leaves every other bubble's place, size and color as they were. The popped circle isn't in
   the refill, and each new circle takes some of its space.

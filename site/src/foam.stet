@@ -32,7 +32,7 @@ pub fn Foam.add(edit self, circle: Circle) -> ignorable Bool {
   spec had = old @bubbles
   claim result
     == (had.size < @budget
-      and @ground.supports(circle)
+      and is_on_paint(@ground.value, circle)
       and every bubble in had { are_apart(bubble.circle, circle) })
   claim if result {
     @bubbles == had + [Bubble { circle, pot: @bubbles[had.size].pot }]

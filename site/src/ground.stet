@@ -32,7 +32,7 @@ pub fn Ground.paint(edit self, column: Int, row: Int, ink: Ink) {
 
 pub fn Ground.painted_cells(self) -> Size { @cells.count(cell => cell != bare) }
 
-// The ink at a point that's given in ticks.
+// The ink on the square tick whose top left corner is at this point.
 spec fn ink_at(ground: Ground, x: Int, y: Int) -> Int {
   if 0 <= x < sheet_ticks and 0 <= y < sheet_ticks {
     ground.cells[y / cell_ticks * sheet_cells + x / cell_ticks]
@@ -41,20 +41,32 @@ spec fn ink_at(ground: Ground, x: Int, y: Int) -> Int {
   }
 }
 
+// A point on the edge of a bare cell doesn't count as painted.
+spec fn is_amid_paint(ground: Ground, x: Int, y: Int) -> Bool {
+  ink_at(ground, x - 1, y - 1) != bare
+    and ink_at(ground, x, y - 1) != bare
+    and ink_at(ground, x - 1, y) != bare
+    and ink_at(ground, x, y) != bare
+}
+
+// A cell's nearest point to a circle's center is on whole ticks, so no spill can hide between them.
 pub spec fn is_on_paint(ground: Ground, circle: Circle) -> Bool {
   every x: Int {
     every y: Int {
-      if holds(circle, x, y) { ink_at(ground, x, y) != bare }
+      if holds(circle, x, y) { is_amid_paint(ground, x, y) }
     }
   }
 }
 
 // Whether the circle stays on the paint. It may touch a bare cell, but not reach into one.
 pub fn Ground.supports(self, circle: Circle) -> Bool {
-  claim if result { is_on_paint(self, circle) }
+  claim result == is_on_paint(self, circle)
 
   Circle { x, y, radius } = circle
-  if min(x, y) < radius or max(x, y) + radius > sheet_ticks { return false }
+  if min(x, y) < radius or max(x, y) + radius > sheet_ticks {
+    proof spills_off_the_sheet(self, circle)
+    return false
+  }
 
   (top, bottom) = ((y - radius) / cell_ticks, (y + radius) / cell_ticks + 1)
   (left, right) = ((x - radius) / cell_ticks, (x + radius) / cell_ticks + 1)
@@ -64,16 +76,22 @@ pub fn Ground.supports(self, circle: Circle) -> Bool {
     }
 
     for column in left..right {
-      if @spills_into(circle, column, row) { return false }
+      if @spills_into(circle, column, row) {
+        proof spills_at_the_nearest_point(self, circle, column, row)
+        return false
+      }
     }
   }
 
   prove every at_x: Int {
     every at_y: Int {
-      if holds(circle, at_x, at_y) { ink_at(self, at_x, at_y) != bare }
+      if holds(circle, at_x, at_y) { is_amid_paint(self, at_x, at_y) }
     }
   } by {
-    reaches_the_cell_of_each_point(circle, at_x, at_y)
+    reaches_the_cell_of_each_point(circle, at_x, at_y, at_x - 1, at_y - 1)
+    reaches_the_cell_of_each_point(circle, at_x, at_y, at_x, at_y - 1)
+    reaches_the_cell_of_each_point(circle, at_x, at_y, at_x - 1, at_y)
+    reaches_the_cell_of_each_point(circle, at_x, at_y, at_x, at_y)
   }
 
   true
@@ -83,20 +101,51 @@ fn Ground.spills_into(self, circle: Circle, column: Int, row: Int) -> Bool {
   @ink(column, row) == bare and reaches_into(circle, column, row)
 }
 
-proof fn reaches_the_cell_of_each_point(circle: Circle, x: Int, y: Int) {
+// The point (x, y) is a corner of the square tick at (left, top).
+proof fn reaches_the_cell_of_each_point(circle: Circle, x: Int, y: Int, left: Int, top: Int) {
+  require x - 1 <= left <= x, y - 1 <= top <= y
+
+  spec is_on_a_cell = 0 <= left < sheet_ticks and 0 <= top < sheet_ticks
   claim if holds(circle, x, y) {
     (x - circle.x).abs() < circle.radius and (y - circle.y).abs() < circle.radius
   }
 
-  claim if holds(circle, x, y) and 0 <= x < sheet_ticks and 0 <= y < sheet_ticks {
-    reaches_into(circle, x / cell_ticks, y / cell_ticks)
+  claim if holds(circle, x, y) and is_on_a_cell {
+    reaches_into(circle, left / cell_ticks, top / cell_ticks)
   }
 
   // On each axis, the point is within the radius, and is no nearer than its cell's nearest part.
   if (x - circle.x).abs() >= circle.radius { squares_grow(circle.radius, x - circle.x) }
   if (y - circle.y).abs() >= circle.radius { squares_grow(circle.radius, y - circle.y) }
-  if 0 <= x < sheet_ticks and 0 <= y < sheet_ticks {
-    squares_grow(distance_to_cell(circle.x, x / cell_ticks), x - circle.x)
-    squares_grow(distance_to_cell(circle.y, y / cell_ticks), y - circle.y)
+  if is_on_a_cell {
+    squares_grow(distance_to_cell(circle.x, left / cell_ticks), x - circle.x)
+    squares_grow(distance_to_cell(circle.y, top / cell_ticks), y - circle.y)
+  }
+}
+
+proof fn spills_at_the_nearest_point(ground: Ground, circle: Circle, column: Int, row: Int) {
+  require ground.spills_into(circle, column, row)
+  claim not is_on_paint(ground, circle)
+
+  x = circle.x.clamp(column * cell_ticks, (column + 1) * cell_ticks)
+  y = circle.y.clamp(row * cell_ticks, (row + 1) * cell_ticks)
+  prove holds(circle, x, y) and not is_amid_paint(ground, x, y)
+}
+
+// The cells just past the sheet's sides are bare too.
+proof fn spills_off_the_sheet(ground: Ground, circle: Circle) {
+  require min(circle.x, circle.y) < circle.radius
+    or max(circle.x, circle.y) + circle.radius > sheet_ticks
+  claim not is_on_paint(ground, circle)
+
+  (column, row) = (circle.x / cell_ticks, circle.y / cell_ticks)
+  if circle.x < circle.radius {
+    spills_at_the_nearest_point(ground, circle, -1, row)
+  } else if circle.y < circle.radius {
+    spills_at_the_nearest_point(ground, circle, column, -1)
+  } else if circle.x + circle.radius > sheet_ticks {
+    spills_at_the_nearest_point(ground, circle, sheet_cells, row)
+  } else {
+    spills_at_the_nearest_point(ground, circle, column, sheet_cells)
   }
 }
