@@ -13,7 +13,8 @@ It's written in Stet, whose web pages are experimental. It has only been tried i
 - **Brush** paints a stroke, **Shape** fills an outline, and **Eraser** takes paint away. The shapes
   that a mark touches are packed afresh. Bubbles elsewhere don't move, though the smallest may go to
   share the budget.
-- **Pop** bursts a bubble, and refills its space in another way.
+- **Pop** bursts a bubble, and refills its space in another way, with bubbles at least a cell wide.
+  One that's under 1.3 cells wide has no room for that, so it stays, and the page says why.
 - **Budget** limits the count, from 50 to 3,000. A fifth of it is held back for pops, which may not
   take bubbles from anywhere else. Once that's spent, a pop leaves one smaller bubble. The next mark
   frees the fifth again, by dropping small bubbles.
@@ -35,8 +36,9 @@ decides which are let in. That goes for a poster that's read back from storage t
 - No circle spills onto a bare cell or off the sheet, by however little. One that keeps this rule,
   overlaps no other and is within the budget is never refused.
 - The count never exceeds the budget.
-- A pop leaves every other bubble's place, size and color as they were. The popped circle isn't in
-  the refill, and each new circle takes some of its space.
+- A pop leaves every other bubble's place, size and color as they were. It puts back at least one
+  bubble, and never the popped one. Each new one takes some of its space, and is at least a cell
+  wide. A pop is refused just when its bubble is under 1.3 cells wide.
 - No paint covers more of a circle's ground than the one that it has, and a tie goes to the lower
   pot. Ground is counted in squares a hundredth of a cell wide, by whether their middles are in the
   circle.
@@ -45,8 +47,8 @@ decides which are let in. That goes for a poster that's read back from storage t
 **Only tested:**
 
 - That the paint gets filled at all, and well: the largest circles go along the middle, circles
-  touch their neighbors to a twentieth of a cell, borders and corners get extra, and a pop is
-  refilled. A shape's first bubble has no neighbor, and on a tight budget others may lack one.
+  touch their neighbors to a twentieth of a cell, borders and corners get extra, and a pop's
+  refill takes most of its space. A shape's first bubble has no neighbor, and on a tight budget others may lack one.
 - That counting those squares agrees with a circle's true area. The chosen paint may trail another
   by 0.2% of the circle at most, or 0.5% if its radius is between half a cell and one.
 - That a gesture paints the right cells, and that a click pops the bubble under it.

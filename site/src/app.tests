@@ -106,6 +106,26 @@ test "pops never go over the budget, and the page says when it's spent" {
   expect tab.is_visible("It's all spent. Raise it to give pops a full refill.")
 }
 
+test "a bubble that's too small to refill stays, and the page says why" {
+  tab = blank_tab()
+  tab.type("Brush size", "10")
+  tab.focus(css(".sheet"))
+  for key in ["space", "space", "p"] { tab.press(key) }
+
+  var counts = List<Int>()
+  while not tab.has_text(css("body"), "That bubble is too small to pop.") and counts.size < 20 {
+    counts.push(bubble_count(tab))
+    tab.press("space")
+  }
+
+  expect 2 < counts.size < 20 and counts == counts.sorted() and counts.last() == bubble_count(tab)
+  expect drawn(tab, bubble_count(tab)).radius >= 0.5
+
+  // The refusal isn't a step to undo.
+  for _ in 1..counts.size { tab.click("Undo") }
+  expect bubble_count(tab) == 1
+}
+
 test "the help opens and closes" {
   tab = open_tab("/")
   tab.press("?")

@@ -1,8 +1,14 @@
 // The bubbles on a poster, and the rules that they keep. Other files only propose circles. This one
 // decides which are let in, and what color each is.
-import ./circle { Circle, are_apart }
+import ./circle { Circle, are_apart, cell_ticks }
 import ./ground { Ground, Pot, is_on_paint }
 import ./survey { commonest_pot, covers_most }
+
+// A bubble that's one cell wide is about a pixel on the screen, and four in a saved PNG.
+pub const least_refill_radius = cell_ticks / 2
+
+// A smaller bubble than this has no room for a refill that can be seen and told from it.
+pub const least_popped_radius = 65
 
 pub data Bubble { circle: Circle, pot: Pot }
 
@@ -47,22 +53,29 @@ pub fn Foam.add(edit self, circle: Circle) -> ignorable Bool {
   true
 }
 
-// Removes a bubble, and adds those of the proposed circles that refill its space.
+// Removes a bubble, and adds those of the proposed circles that refill its space. If none does, a
+// smaller circle at the same center goes in.
 pub fn Foam.pop(edit self, index: Size, proposed: [Circle]) {
-  require index < @bubbles.size
+  require index < @bubbles.size, @bubbles[index].circle.radius >= least_popped_radius
   spec gone = old @bubbles[index].circle
   spec others = old @bubbles[..index] + old @bubbles[index + 1..]
 
-  // All the others stay exactly as they were.
-  claim @bubbles.size >= others.size and @bubbles[..others.size] == others
-
-  // Each new bubble takes some of the space that was freed, and the popped one never comes back.
-  claim every i in others.size..@bubbles.size { not are_apart(@bubbles[i].circle, gone) }
+  // All the others stay exactly as they were, and there's at least one new bubble after them.
+  claim @bubbles.size > others.size and @bubbles[..others.size] == others
+  claim every i in others.size..@bubbles.size { refills(@bubbles[i].circle, gone) }
   claim every bubble in @bubbles { bubble.circle != gone }
   claim @budget == old @budget and @ground == old @ground
 
   popped = @bubbles.remove(index).circle
+  staying = @bubbles.size
   for circle in proposed {
-    if circle != popped and not are_apart(circle, popped) { @add(circle) }
+    if circle != popped and refills(circle, popped) { @add(circle) }
   }
+
+  if @bubbles.size == staying { @add(Circle { ..popped, radius: popped.radius * 4 / 5 }) }
+}
+
+// A new bubble has to take some of the space that was freed, and be large enough to see.
+fn refills(circle: Circle, popped: Circle) -> Bool {
+  not are_apart(circle, popped) and circle.radius >= least_refill_radius
 }

@@ -33,3 +33,11 @@ test "with the budget spent, a pop makes room for just one" {
   foam.pop(0, [circle_at(30, 50, 20), circle_at(70, 50, 20)])
   expect foam.circles() == [circle_at(30, 50, 20)]
 }
+
+test "a pop that's offered nothing that will do leaves a smaller circle at the same center" {
+  var foam = two_tone_foam(9)
+  foam.add(circle_at(50, 50, 40))
+  speck = Circle { ..circle_at(50, 50, 1), radius: 49 }
+  foam.pop(0, [speck, circle_at(50, 50, 51)])
+  expect foam.circles() == [circle_at(50, 50, 32)]
+}

@@ -52,7 +52,10 @@ pub fn press(at: Point) {
 // The position in the foam of the bubble that the pin would pop.
 pub fn target_at(point: Point) -> Size? { studio.current.bubble_at(point, pin_slop) }
 
-fn pop_at(point: Point) { studio.pop(target_at(point) else return) }
+fn pop_at(point: Point) {
+  index = target_at(point) else return
+  if not studio.pop(index) { toasts.show("That bubble is too small to pop.") }
+}
 
 pub fn drag(to: Point, is_straight: Bool) {
   if edit @mark is some(mark) {

@@ -2,9 +2,10 @@
 // around itself, and those join the queue.
 import math { tau }
 import random
-import ./circle { Circle }
+import ./circle { Circle, in_cells }
 import ./detail { Detail }
 import ./disc { Disc, disc_of }
+import ./foam { least_refill_radius }
 import ./ground { Ground }
 import ./middles { middles_of }
 import ./point { heading }
@@ -13,6 +14,9 @@ import ./room { Room, walls_of }
 // A bubble that starts afresh in the middle of a shape has to be a little better than one that
 // touches a neighbor. That strings them along a stroke like beads.
 const middle_discount = 0.9
+
+// A disc loses up to two ticks when it's rounded to a circle.
+const smallest_refill = in_cells(least_refill_radius + 2)
 
 // A `kept` circle is in the room already. A `middle` is only a rough guess at where one might go.
 type Kind = kept(Circle) | middle | gap
@@ -58,7 +62,7 @@ pub fn refill(
   first = first_in(space, neighbors, count, seed).to_circle() else return []
 
   room = Room(walls_of(ground.value, detail.lean) + discs + [disc_of(first)])
-  smallest = (space.radius / 5.0).clamp(0.3, detail.smallest)
+  smallest = (space.radius / 5.0).clamp(smallest_refill, detail.smallest)
   var packer = Packer { ground, detail, room, smallest, space }
   for anchor in neighbors + [disc_of(first)] { packer.offer_gaps_around(anchor) }
   [first] + packer.place_up_to(count - 1)
@@ -73,7 +77,8 @@ fn first_in(space: Disc, neighbors: [Disc], count: Size, seed: Int) -> Disc {
     none => rng.float() * tau
   }
 
-  radius = space.radius * if count == 1 { 0.8 } else { 0.36 + 0.28 * rng.float() }
+  stands_alone = count == 1 or space.radius * 0.36 < smallest_refill
+  radius = space.radius * if stands_alone { 0.8 } else { 0.36 + 0.28 * rng.float() }
   Disc { center: space.center + heading(angle) * (space.radius - radius), radius }
 }
 

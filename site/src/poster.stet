@@ -1,10 +1,10 @@
 // A poster, and the changes that its maker can make to it.
 import math { pi }
 import ./changes { undisturbed }
-import ./circle { Circle, cell_ticks, in_cells }
+import ./circle { Circle, are_apart, cell_ticks, in_cells }
 import ./detail { Detail }
 import ./disc { disc_of }
-import ./foam { Foam }
+import ./foam { Foam, least_popped_radius }
 import ./ground { Ground }
 import ./marks { Mark }
 import ./packing { pack, refill }
@@ -16,6 +16,10 @@ pub const most_budget = 3000
 pub type Budget = Int where least_budget <= it <= most_budget
 
 pub data Poster { foam: Foam, detail: Detail, paints: Paints }
+
+spec fn has_settings_of(a: Poster, b: Poster) -> Bool {
+  a.foam.budget == b.foam.budget and a.detail == b.detail and a.paints == b.paints
+}
 
 pub fn Poster.new(marks: [Mark], budget: Budget, detail: Detail, take paints: Paints) -> Poster {
   var ground = Ground()
@@ -64,13 +68,27 @@ pub fn Poster.bubble_at(self, point: Point, slop: F64) -> Size? {
   found
 }
 
-pub fn Poster.with_pop(self, index: Size, seed: Int) -> Poster {
+// This is none if the bubble is too small to be refilled.
+pub fn Poster.with_pop(self, index: Size, seed: Int) -> Poster? {
   require index < @foam.bubbles.size
+  spec gone = @foam.bubbles[index].circle
   spec staying = @foam.bubbles[..index] + @foam.bubbles[index + 1..]
-  claim result.foam.bubbles.size >= staying.size and result.foam.bubbles[..staying.size] == staying
-  claim every bubble in result.foam.bubbles { bubble.circle != @foam.bubbles[index].circle }
-  claim result.foam.budget == @foam.budget and result.foam.ground == @foam.ground
+  claim (result is none) == (gone.radius < 65)
+  claim if result is some(after) {
+    bubbles = after.foam.bubbles
+    bubbles.size > staying.size
+      and bubbles[..staying.size] == staying
+      and (every bubble in bubbles { bubble.circle != gone })
+      and every i in staying.size..bubbles.size {
+        bubbles[i].circle.radius >= 50 and not are_apart(bubbles[i].circle, gone)
+      }
+  }
 
+  claim if result is some(after) {
+    has_settings_of(after, self) and after.foam.ground == @foam.ground
+  }
+
+  if @foam.bubbles[index].circle.radius < least_popped_radius { return none }
   var others = @foam.circles(), foam = @foam
   popped = others.remove(index)
 

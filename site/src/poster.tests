@@ -9,6 +9,10 @@ fn poster_of(marks: [Mark], budget: Budget) -> Poster {
 
 fn Poster.after(self, mark: Mark) -> Poster { @with_mark(mark) else panic("the mark paints") }
 
+fn Poster.after_pop(self, index: Size, seed: Int) -> Poster {
+  @with_pop(index, seed) else panic("the bubble is large enough to pop")
+}
+
 fn Poster.count_of(self, pot: Int) -> Size { @foam.bubbles.count(bubble => bubble.pot == pot) }
 
 test "a picture uses four fifths of its budget" {
@@ -51,7 +55,7 @@ fn new_circles(before: Poster, after: Poster) -> List<Circle> {
 test "a pop refills most of its space with circles that touch their neighbors" {
   before = poster_of(Example.fish.marks(), 1000)
   index = each(0, 3, 20, 100)
-  after = before.with_pop(index, 7)
+  after = before.after_pop(index, 7)
   added = new_circles(before, after)
   expect added.size >= 3
   expect added.all(circle => after.foam.circles().any(other => are_touching(circle, other)))
@@ -62,20 +66,46 @@ test "a pop refills most of its space with circles that touch their neighbors" {
 
 test "each seed refills a lone bubble in its own way" {
   before = poster_of([stroke(1, 200, [(300, 300)])], 100)
-  expect new_circles(before, before.with_pop(0, 1)) != new_circles(before, before.with_pop(0, 2))
+  expect new_circles(before, before.after_pop(0, 1)) != new_circles(before, before.after_pop(0, 2))
+}
+
+test "popping one spot over and over always refills it, until what's there is too small to pop" {
+  var poster = poster_of([stroke(1, 70, [(400, 400)])], 1000), seed = each(0..8) * 100
+  loop {
+    index = poster.bubble_at(Point { x: 400.0, y: 400.0 }, 5.0) else panic("a bubble is near")
+    popped = poster.foam.bubbles[index].circle
+    after = poster.with_pop(index, seed) else {
+      expect 50 <= popped.radius < 65
+      return
+    }
+
+    added = new_circles(poster, after)
+    expect added.all(circle => circle.radius >= 50)
+    expect added.sum(circle => circle.radius.pow(2)) * 2 > popped.radius.pow(2)
+    poster = after
+    seed += 1
+  }
+}
+
+test "the smallest bubble that's packed can be popped" {
+  poster = poster_of([stroke(1, 40, [(100, 100), (200, 150)])], 1000).with_detail(:crisp)
+  circles = poster.foam.circles()
+  smallest = circles.min_by(circle => circle.radius) else panic("there are bubbles")
+  expect smallest.radius < 105
+  expect poster.with_pop(circles.find(smallest) else panic("it's there"), 1) is not none
 }
 
 test "a pop's refill outlasts a mark on another shape" {
-  popped = poster_of([stroke(1, 200, [(300, 300)])], 1000).with_pop(0, 1)
+  popped = poster_of([stroke(1, 200, [(300, 300)])], 1000).after_pop(0, 1)
   later = popped.after(stroke(2, 100, [(650, 650)]))
   expect popped.foam.bubbles.all(bubble => later.foam.bubbles.has(bubble))
 }
 
 test "once pops have spent the budget, a pop still leaves a bubble, and a larger budget keeps them" {
   var poster = poster_of(Example.fish.marks(), 100)
-  for seed in 0..8 { poster = poster.with_pop(0, seed) }
+  for seed in 0..8 { poster = poster.after_pop(0, seed) }
   expect poster.foam.spare() == 0
-  expect poster.with_pop(0, 9).foam.bubbles.size == 100
+  expect poster.after_pop(0, 9).foam.bubbles.size == 100
   expect poster.with_budget(110).foam.bubbles.size == 100
 }
 
@@ -103,7 +133,7 @@ fn Poster.after_step(self, step: Step) -> Poster {
       @with_mark(mark) else self
     }
     :pop(_, _) if @foam.bubbles.is_empty() => self
-    :pop(which, seed) => @with_pop(Int(which) % @foam.bubbles.size, seed)
+    :pop(which, seed) => @with_pop(Int(which) % @foam.bubbles.size, seed) else self
     :budget(budget) => @with_budget(budget)
     :detail(level) => @with_detail(level)
   }

@@ -4,6 +4,7 @@ import ./paints { Scheme }
 
 test "a poster comes back just as it was, pops and all" {
   poster = Poster(Example.sunset.marks(), 300, :crisp, Scheme.orchard.paints()).with_pop(0, 1)
+    else panic("the sun can be popped")
   expect json.decode<Stored>(json.encode(stored_form(poster))).to_poster() == poster
 }
 

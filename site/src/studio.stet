@@ -70,9 +70,12 @@ pub fn paint(mark: Mark) -> Bool {
   true
 }
 
-pub fn pop(index: Size) {
+// Says whether the bubble was large enough to pop.
+pub fn pop(index: Size) -> Bool {
+  next = @current.with_pop(index, Random.below(1 << 30)) else return false
   @bursting = @current.foam.bubbles[index]
-  change_to(@current.with_pop(index, Random.below(1 << 30)))
+  change_to(next)
+  true
 }
 
 pub fn set_budget(budget: Budget) {
