@@ -17,7 +17,8 @@ It's written in Stet, whose web pages are experimental. It has only been tried i
   One that's under 1.3 cells wide has no room for that, so it stays, and the page says why.
 - **Budget** limits the count, from 50 to 3,000. A fifth of it is held back for pops, which may not
   take bubbles from anywhere else. Once that's spent, a pop leaves one smaller bubble. The next mark
-  frees the fifth again, by dropping small bubbles.
+  frees the fifth again, by dropping small bubbles. Raising the budget only adds bubbles, and
+  lowering it only drops them.
 - **Detail** sets how closely bubbles follow borders and corners, and how small they get. Changing
   it packs the whole sheet afresh.
 - There are eight paints. Any of them can be changed, as can the paper, but no two can be the same.
@@ -39,6 +40,9 @@ decides which are let in. That goes for a poster that's read back from storage t
 - A pop leaves every other bubble's place, size and color as they were. It puts back at least one
   bubble, and never the popped one. Each new one takes some of its space, and is at least a cell
   wide. A pop is refused just when its bubble is under 1.3 cells wide.
+- Raising the budget leaves every bubble as it was. Lowering it adds none and changes none, and drops
+  only as many as bring the count down to four fifths of it.
+- A pop or a change of detail keeps the chosen budget and the paint.
 - No paint covers more of a circle's ground than the one that it has, and a tie goes to the lower
   pot. Ground is counted in squares a hundredth of a cell wide, by whether their middles are in the
   circle.

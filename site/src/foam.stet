@@ -30,6 +30,12 @@ pub fn Foam.new(take ground: Frozen<Ground>, budget: Size) -> Foam {
 
 pub fn Foam.circles(self) -> List<Circle> { @bubbles.map(bubble => bubble.circle) }
 
+pub fn Foam.with_budget(self, budget: Size) -> Foam {
+  require @bubbles.size <= budget
+
+  Foam { ..self, budget }
+}
+
 // How many more bubbles the budget allows.
 pub fn Foam.spare(self) -> Size { @budget - @bubbles.size }
 
@@ -51,6 +57,26 @@ pub fn Foam.add(edit self, circle: Circle) -> ignorable Bool {
   if not @bubbles.all(bubble => are_apart(bubble.circle, circle)) { return false }
   @bubbles.push(Bubble { circle, pot: commonest_pot(@ground.value, circle) })
   true
+}
+
+// Adds circles in order, until there are `count` bubbles.
+pub fn Foam.add_up_to(edit self, count: Size, circles: [Circle]) {
+  require count <= @budget
+  spec had = old @bubbles
+  claim had.size <= @bubbles.size <= max(had.size, count) and @bubbles[..had.size] == had
+  claim every i in had.size..@bubbles.size { circles.has(@bubbles[i].circle) }
+  claim @budget == old @budget and @ground == old @ground
+
+  // A circle that's let in is in its own way.
+  claim @bubbles.size >= count or every circle in circles {
+    not is_on_paint(@ground.value, circle)
+      or any bubble in @bubbles { not are_apart(bubble.circle, circle) }
+  }
+
+  for circle in circles {
+    if @bubbles.size >= count { break }
+    @add(circle)
+  }
 }
 
 // Removes a bubble, and adds those of the proposed circles that refill its space. If none does, a

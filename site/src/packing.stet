@@ -46,6 +46,15 @@ pub fn pack(ground: Frozen<Ground>, detail: Detail, kept: [Circle], count: Size)
   packer.place_up_to(count)
 }
 
+// The order in which circles deserve to stay, when there isn't the budget for them all.
+pub fn worthiest_first(ground: Ground, detail: Detail, circles: [Circle]) -> List<Circle> {
+  claim every circle: Circle { result.has(circle) == circles.has(circle) }
+
+  var ranked = circles.map(circle => (detail.worth(ground, disc_of(circle)), circle))
+  ranked.sort_with((a, b) => a.0 > b.0)
+  ranked.map(pair => pair.1)
+}
+
 // Up to `count` circles for the space that `popped` has left among the others. The seed picks one
 // of the many ways to fill it.
 pub fn refill(

@@ -7,7 +7,7 @@ import ./disc { disc_of }
 import ./foam { Foam, least_popped_radius }
 import ./ground { Ground }
 import ./marks { Mark }
-import ./packing { pack, refill }
+import ./packing { pack, refill, worthiest_first }
 import ./paints { Paints }
 import ./point { Point }
 
@@ -21,7 +21,11 @@ spec fn has_settings_of(a: Poster, b: Poster) -> Bool {
   a.foam.budget == b.foam.budget and a.detail == b.detail and a.paints == b.paints
 }
 
+spec fn four_fifths(budget: Int) -> Int { (4 * budget + 4) / 5 }
+
 pub fn Poster.new(marks: [Mark], budget: Budget, detail: Detail, take paints: Paints) -> Poster {
+  claim result.foam.budget == budget and result.detail == detail and result.paints == paints
+
   var ground = Ground()
   for mark in marks { mark.apply_to(edit ground) }
   foam = filled(Frozen.of(ground), budget, detail, [], first_fill(budget))
@@ -40,15 +44,37 @@ pub fn Poster.with_mark(self, mark: Mark) -> Poster? {
 }
 
 pub fn Poster.with_budget(self, budget: Budget) -> Poster {
-  claim result.foam.budget == budget
+  spec had = @foam.bubbles
+  spec has = result.foam.bubbles
+  claim result.foam.budget == budget and result.foam.ground == @foam.ground
+  claim result.detail == @detail and result.paints == @paints
 
-  // Raising the budget never lowers the count, even where pops have dipped into the reserve.
-  least = if budget >= @foam.budget { @foam.bubbles.size } else { 0 }
-  count = max(first_fill(budget), least)
-  Poster { ..self, foam: filled(@foam.ground, budget, @detail, @foam.circles(), count) }
+  // Raising it only adds bubbles, even where pops have dipped into the reserve.
+  claim if budget >= @foam.budget { has.size >= had.size and has[..had.size] == had }
+  claim has.size <= max(had.size, four_fifths(budget))
+
+  // Lowering it only drops them, and no more than it has to.
+  claim if budget < @foam.budget {
+    has.size <= four_fifths(budget)
+      and (every bubble in has { had.has(bubble) })
+      and (has.size == four_fifths(budget) or every bubble in had { has.has(bubble) })
+  }
+
+  (ground, count) = (@foam.ground, first_fill(budget))
+  if budget >= @foam.budget {
+    var foam = @foam.with_budget(budget)
+    foam.add_up_to(count, pack(ground, @detail, @foam.circles(), count))
+    Poster { ..self, foam }
+  } else {
+    var foam = Foam(ground, budget)
+    foam.add_up_to(count, worthiest_first(ground.value, @detail, @foam.circles()))
+    Poster { ..self, foam }
+  }
 }
 
 pub fn Poster.with_detail(self, detail: Detail) -> Poster {
+  claim has_settings_of(result, Poster { ..self, detail }) and result.foam.ground == @foam.ground
+
   foam = filled(@foam.ground, @foam.budget, detail, [], first_fill(@foam.budget))
   Poster { ..self, detail, foam }
 }

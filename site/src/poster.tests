@@ -109,6 +109,24 @@ test "once pops have spent the budget, a pop still leaves a bubble, and a larger
   expect poster.with_budget(110).foam.bubbles.size == 100
 }
 
+test "once pops have spent the budget, raising it only adds and lowering it only drops" {
+  var spent = poster_of(Example.sunset.marks(), 1000)
+  for seed in 0..30 { spent = spent.after_pop(0, seed) }
+  expect spent.foam.spare() == 0
+  expect spent.with_budget(1050).foam.bubbles == spent.foam.bubbles
+
+  (lean, rich) = (spent.with_budget(950).foam.bubbles, spent.with_budget(1500).foam.bubbles)
+  expect lean.size == 760 and lean.all(bubble => spent.foam.bubbles.has(bubble))
+  expect rich.size == 1200 and rich[..1000] == spent.foam.bubbles
+}
+
+test "a lower budget drops the small bubbles, wherever they are in the list" {
+  poster = poster_of([stroke(1, 200, [(100, 300), (700, 300)])], 300).after_pop(0, 1)
+  lean = poster.with_budget(50).foam.circles()
+  expect lean.size == 40
+  expect poster.foam.circles().all(circle => lean.has(circle) or circle.radius < 1500)
+}
+
 test "a point finds the bubble that it's in, or one that's very near" {
   poster = poster_of([stroke(1, 200, [(300, 300)]), stroke(2, 100, [(600, 300)])], 100)
   found = [300.0, 402.0, 450.0, 640.0].map(x => poster.bubble_at(Point { x, y: 300.0 }, 4.0))
