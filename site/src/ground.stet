@@ -27,7 +27,17 @@ pub fn Ground.ink(self, column: Int, row: Int) -> Ink {
 }
 
 pub fn Ground.paint(edit self, column: Int, row: Int, ink: Ink) {
+  claim every x in 0..sheet_cells {
+    every y in 0..sheet_cells {
+      @ink(x, y) == if x == column and y == row { ink } else { old @ink(x, y) }
+    }
+  }
+
   if is_on_sheet(column, row) { @cells[row * sheet_cells + column] = u8(ink) }
+}
+
+pub fn Ground.has_center_of(self, circle: Circle) -> Bool {
+  @ink(circle.x / cell_ticks, circle.y / cell_ticks) != bare
 }
 
 pub fn Ground.painted_cells(self) -> Size { @cells.count(cell => cell != bare) }

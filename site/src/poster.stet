@@ -1,6 +1,6 @@
 // A poster, and the changes that its maker can make to it.
 import math { pi }
-import ./changes { undisturbed }
+import ./changes { untouched_paint }
 import ./circle { Circle, are_apart, cell_ticks, in_cells }
 import ./detail { Detail }
 import ./disc { disc_of }
@@ -38,7 +38,9 @@ pub fn Poster.with_mark(self, mark: Mark) -> Poster? {
   mark.apply_to(edit ground)
   if ground == @foam.ground.value { return none }
 
-  kept = undisturbed(@foam.circles(), @foam.ground.value, ground)
+  untouched = untouched_paint(@foam.ground.value, ground)
+  kept =
+    @foam.circles().filter(circle => untouched.has_center_of(circle) and ground.supports(circle))
   foam = filled(Frozen.of(ground), @foam.budget, @detail, kept, first_fill(@foam.budget))
   Poster { ..self, foam }
 }

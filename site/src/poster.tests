@@ -1,6 +1,6 @@
 import ./examples { Example }
 import ./ground { Ink, bare }
-import ./helpers { are_touching, stroke }
+import ./helpers { are_touching, box, circle_at, paint_box, stroke }
 import ./paints { Scheme }
 
 fn poster_of(marks: [Mark], budget: Budget) -> Poster {
@@ -31,6 +31,18 @@ test "a shape that's widened gets larger bubbles" {
   narrow = poster_of([stroke(1, 100, [(100, 300), (700, 300)])], 200)
   wide = narrow.after(stroke(1, 100, [(100, 390), (700, 390)]))
   expect wide.foam.bubbles[0].circle.radius.ceil_div(100) == 95
+}
+
+test "a bubble of an untouched shape goes if it leans over paint that's erased" {
+  var ground = box(0, 0, 300, 300)
+  paint_box(edit ground, 0, 300, 300, 400, 2)
+  (leaning, clear) = (circle_at(150, 260, 50), circle_at(50, 50, 40))
+  var foam = Foam(Frozen.of(ground), 100)
+  foam.add_up_to(2, [leaning, clear])
+
+  poster = Poster { ..poster_of([], 100), foam }.after(stroke(bare, 2, [(150, 305)]))
+  expect poster.foam.circles().has(clear) and not poster.foam.circles().has(leaning)
+  expect poster.foam.circles().any(circle => not are_apart(circle, leaning))
 }
 
 test "a mark that changes nothing is no change, and erasing everything leaves no bubbles" {
