@@ -11,7 +11,7 @@ It's written in Stet, whose web pages are experimental. It has only been tried i
 ## Using it
 
 - **Brush** paints a stroke, **Shape** fills an outline, and **Eraser** takes paint away. The shapes
-  that a mark touches are packed afresh. Bubbles elsewhere don't move, though the smallest may go to
+  that a mark touches are packed afresh. Bubbles elsewhere don't move, though small ones may go to
   share the budget.
 - **Pop** bursts a bubble, and refills its space in another way, with bubbles at least a cell wide.
   One that's under 1.3 cells wide has no room for that, so it stays, and the page says why.
@@ -42,7 +42,12 @@ decides which are let in. That goes for a poster that's read back from storage t
   wide. A pop is refused just when its bubble is under 1.3 cells wide.
 - Raising the budget leaves every bubble as it was. Lowering it adds none and changes none, and drops
   only as many as bring the count down to four fifths of it.
-- A pop or a change of detail keeps the chosen budget and the paint.
+- A mark, a pop and a change of detail all keep the chosen budget.
+- A bubble whose shape a mark didn't touch stays where it was, with two exceptions. It goes if it
+  leaned over paint that was erased. And it may go to share the budget, but then the count is at
+  four fifths of that, nothing new is in its place, and no untouched shape has gained a bubble. A
+  shape is a connected patch of one paint, a bubble belongs to the one under its center, and a mark
+  touches a shape by changing a cell in it or beside it.
 - No paint covers more of a circle's ground than the one that it has, and a tie goes to the lower
   pot. Ground is counted in squares a hundredth of a cell wide, by whether their middles are in the
   circle.
@@ -70,7 +75,7 @@ It's all in site/src.
 |-|-|
 | The proved rules | circle, overlap, ground, survey, foam, paints |
 | The search | packing, room, middles, detail, disc, point |
-| A poster and its changes | poster, marks, changes, examples |
+| A poster and its changes | poster, marks, changes, repainting, examples |
 | Files and storage | svg_file, stored, runs, downloads |
 | The page's state | studio, hand, commands |
 | Its views | app, sheet, drawing, toolbox, settings_panel, help |

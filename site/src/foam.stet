@@ -39,6 +39,13 @@ pub fn Foam.with_budget(self, budget: Size) -> Foam {
 // How many more bubbles the budget allows.
 pub fn Foam.spare(self) -> Size { @budget - @bubbles.size }
 
+// A pop may not disturb any other bubble, so its refill has to come out of unspent budget. A fifth
+// is held back for that.
+pub fn first_fill(budget: Size) -> Size { budget - budget / 5 }
+
+// This is rounded up.
+pub spec fn four_fifths(budget: Int) -> Int { (4 * budget + 4) / 5 }
+
 // Adds a bubble if the rules allow it, and says whether they did.
 pub fn Foam.add(edit self, circle: Circle) -> ignorable Bool {
   spec had = old @bubbles

@@ -19,7 +19,7 @@ const middle_discount = 0.9
 const smallest_refill = in_cells(least_refill_radius + 2)
 
 // A `kept` circle is in the room already. A `middle` is only a rough guess at where one might go.
-type Kind = kept(Circle) | middle | gap
+type Kind = kept | middle | gap
 type Candidate { kind: Kind, disc: Disc, worth: F64 }
 
 type Packer {
@@ -31,8 +31,8 @@ type Packer {
   queue: Heap<Candidate> = Heap<Candidate>(),
 }
 
-// Up to `count` circles. Those in `kept` stay where they are, unless worthier ones use up the
-// count.
+// New circles to go among those in `kept`. They're the ones that rank among the worthiest `count`
+// of both kinds.
 pub fn pack(ground: Frozen<Ground>, detail: Detail, kept: [Circle], count: Size) -> List<Circle> {
   walls = walls_of(ground.value, detail.lean)
   middles = middles_of(ground.value, walls)
@@ -40,7 +40,7 @@ pub fn pack(ground: Frozen<Ground>, detail: Detail, kept: [Circle], count: Size)
   for middle in middles { packer.offer(:middle, middle) }
   for circle in kept {
     packer.room.block(disc_of(circle))
-    packer.offer(:kept(circle), disc_of(circle))
+    packer.offer(:kept, disc_of(circle))
   }
 
   packer.place_up_to(count)
@@ -98,34 +98,33 @@ fn Packer.offer(edit self, kind: Kind, disc: Disc, discount: F64 = 1.0) {
   @queue.push(Candidate { kind, disc, worth }, is_worthier)
 }
 
+// A kept circle uses up some of the count, but isn't listed.
 fn Packer.place_up_to(edit self, count: Size) -> List<Circle> {
-  var placed = List<Circle>()
-  while placed.size < count {
+  var placed = List<Circle>(), kept = 0
+  while placed.size + kept < count {
     candidate = @queue.pop(is_worthier) else break
-    circle = @try_to_place(candidate) else continue
-    placed.push(circle)
-    @offer_gaps_around(disc_of(circle))
+    match candidate.kind {
+      :kept => {
+        kept += 1
+        @offer_gaps_around(candidate.disc)
+      }
+      :middle => @offer_best_near(candidate.disc)
+      :gap => if @fill(candidate.disc) is some(circle) {
+        placed.push(circle)
+        @offer_gaps_around(disc_of(circle))
+      }
+    }
   }
 
   placed
 }
 
-fn Packer.try_to_place(edit self, candidate: Candidate) -> Circle? {
-  disc = candidate.disc
-  match candidate.kind {
-    :kept(circle) => circle
-    :middle => {
-      @offer_best_near(disc)
-      none
-    }
-    :gap => {
-      // If a later bubble has taken some of this gap, that one has offered what's left of it.
-      if @room.nearest(disc.center, disc.radius - 0.001) is not none { return none }
-      circle = try disc.to_circle()
-      @room.block(disc_of(circle))
-      circle
-    }
-  }
+fn Packer.fill(edit self, gap: Disc) -> Circle? {
+  // If a later bubble has taken some of this gap, that one has offered what's left of it.
+  if @room.nearest(gap.center, gap.radius - 0.001) is not none { return none }
+  circle = try gap.to_circle()
+  @room.block(disc_of(circle))
+  circle
 }
 
 fn Packer.offer_gaps_around(edit self, anchor: Disc) {

@@ -1,3 +1,4 @@
+import ./circle { are_apart }
 import ./foam { Foam }
 import ./helpers { are_touching, box, paint_box, stroke }
 import ./marks { Mark }
@@ -101,14 +102,19 @@ test "more detail spends more of the same budget on borders and on corners" {
   expect count_in(pack(square, :balanced, [], 20), 300, 300, 305, 305) == 1
 }
 
-test "kept circles stay, and a smaller count drops the least worthy" {
+test "new circles go among the kept ones, with the count that those leave" {
   ground = two_tone_square()
   first = pack(ground, :loose, [], 100)
   more = pack(ground, :loose, first, 200)
-  expect more.size == 200 and first.all(circle => more.has(circle))
+  expect more.size == 100 and more.all(circle => first.all(kept => are_apart(kept, circle)))
+  expect pack(ground, :loose, first, 40).is_empty()
+}
 
-  fewer = pack(ground, :loose, first, 40)
-  expect fewer.size == 40 and fewer.all(circle => first.has(circle))
+test "the least worthy circles are the last to be kept" {
+  ground = two_tone_square()
+  first = pack(ground, :loose, [], 100)
+  fewer = worthiest_first(ground.value, :loose, first.reversed())[..40].list()
+  expect fewer.all(circle => first.has(circle))
   expect first.all(circle => fewer.has(circle) or fewer.all(other => other.radius >= circle.radius))
 }
 

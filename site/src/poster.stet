@@ -1,15 +1,15 @@
 // A poster, and the changes that its maker can make to it.
 import math { pi }
-import ./changes { untouched_paint }
 import ./circle { Circle, are_apart, cell_ticks, in_cells }
 import ./detail { Detail }
 import ./disc { disc_of }
-import ./foam { Foam, least_popped_radius }
+import ./foam { Foam, first_fill, four_fifths, least_popped_radius }
 import ./ground { Ground }
 import ./marks { Mark }
 import ./packing { pack, refill, worthiest_first }
 import ./paints { Paints }
 import ./point { Point }
+import ./repainting { repainted, spares_untouched }
 
 pub const least_budget = 50
 pub const most_budget = 3000
@@ -21,28 +21,25 @@ spec fn has_settings_of(a: Poster, b: Poster) -> Bool {
   a.foam.budget == b.foam.budget and a.detail == b.detail and a.paints == b.paints
 }
 
-spec fn four_fifths(budget: Int) -> Int { (4 * budget + 4) / 5 }
-
 pub fn Poster.new(marks: [Mark], budget: Budget, detail: Detail, take paints: Paints) -> Poster {
   claim result.foam.budget == budget and result.detail == detail and result.paints == paints
 
   var ground = Ground()
   for mark in marks { mark.apply_to(edit ground) }
-  foam = filled(Frozen.of(ground), budget, detail, [], first_fill(budget))
+  foam = filled(Frozen.of(ground), budget, detail)
   Poster { foam, detail, paints }
 }
 
 // Refills the shapes that the mark touches. This is none if the mark changes no paint.
 pub fn Poster.with_mark(self, mark: Mark) -> Poster? {
+  claim if result is some(after) {
+    has_settings_of(after, self) and spares_untouched(@foam, after.foam)
+  }
+
   var ground = copy @foam.ground.value
   mark.apply_to(edit ground)
   if ground == @foam.ground.value { return none }
-
-  untouched = untouched_paint(@foam.ground.value, ground)
-  kept =
-    @foam.circles().filter(circle => untouched.has_center_of(circle) and ground.supports(circle))
-  foam = filled(Frozen.of(ground), @foam.budget, @detail, kept, first_fill(@foam.budget))
-  Poster { ..self, foam }
+  Poster { ..self, foam: repainted(@foam, Frozen.of(ground), @detail) }
 }
 
 pub fn Poster.with_budget(self, budget: Budget) -> Poster {
@@ -77,7 +74,7 @@ pub fn Poster.with_budget(self, budget: Budget) -> Poster {
 pub fn Poster.with_detail(self, detail: Detail) -> Poster {
   claim has_settings_of(result, Poster { ..self, detail }) and result.foam.ground == @foam.ground
 
-  foam = filled(@foam.ground, @foam.budget, detail, [], first_fill(@foam.budget))
+  foam = filled(@foam.ground, @foam.budget, detail)
   Poster { ..self, detail, foam }
 }
 
@@ -126,24 +123,14 @@ pub fn Poster.with_pop(self, index: Size, seed: Int) -> Poster? {
   Poster { ..self, foam }
 }
 
-// A pop may not disturb any other bubble, so its refill has to come out of unspent budget. A fifth
-// is held back for that.
-fn first_fill(budget: Size) -> Size { budget - budget / 5 }
-
 // Whether the gaps ran out before the budget did.
 pub fn Poster.is_out_of_gaps(self) -> Bool { 0 < @foam.bubbles.size < first_fill(@foam.budget) }
 
-fn filled(
-  ground: Frozen<Ground>,
-  budget: Size,
-  detail: Detail,
-  kept: [Circle],
-  count: Size,
-) -> Foam {
+fn filled(ground: Frozen<Ground>, budget: Size, detail: Detail) -> Foam {
   claim result.budget == budget and result.ground == ground
 
   var foam = Foam(ground, budget)
-  for circle in pack(ground, detail, kept, count) { foam.add(circle) }
+  foam.add_up_to(first_fill(budget), pack(ground, detail, [], first_fill(budget)))
   foam
 }
 

@@ -132,6 +132,24 @@ test "once pops have spent the budget, raising it only adds and lowering it only
   expect rich.size == 1200 and rich[..1000] == spent.foam.bubbles
 }
 
+test "once pops have spent the budget, a dab elsewhere adds no bubble but its own" {
+  var spent = poster_of(Example.sunset.marks(), 1000)
+  for seed in 0..30 { spent = spent.after_pop(0, seed) }
+  marked = spent.after(stroke(2, 30, [(500, 30)])).foam
+  [new] = marked.circles().filter(circle => not spent.foam.circles().has(circle))
+    else panic("there's one new bubble")
+  expect marked.bubbles.size == 800 and disc_of(new).radius.is_near(15.0, 1.0)
+  expect spent.foam.circles().all(circle => marked.circles().has(circle) or circle.radius < 1000)
+}
+
+test "erasing one shape gives its share of the budget to the others" {
+  (upper, lower) = ([(100, 100), (700, 100)], [(100, 500), (700, 500)])
+  both = poster_of([stroke(1, 90, upper), stroke(2, 90, lower)], 100)
+  one = both.after(stroke(bare, 100, lower))
+  expect both.count_of(1) < 50 and one.count_of(1) == 80
+  expect both.foam.bubbles.all(bubble => bubble.pot == 2 or one.foam.bubbles.has(bubble))
+}
+
 test "a lower budget drops the small bubbles, wherever they are in the list" {
   poster = poster_of([stroke(1, 200, [(100, 300), (700, 300)])], 300).after_pop(0, 1)
   lean = poster.with_budget(50).foam.circles()
@@ -176,8 +194,9 @@ test "after any steps, the rules accept all that the search proposes" (steps: [S
   var poster = poster_of([stroke(1, 150, [(200, 300), (500, 400)])], 200)
   for step in steps {
     poster = poster.after_step(step)
-    circles = pack(poster.foam.ground, poster.detail, poster.foam.circles(), 60)
-    var foam = Foam(poster.foam.ground, 60)
+    kept = poster.foam.circles()
+    circles = pack(poster.foam.ground, poster.detail, kept, kept.size + 30)
+    var foam = poster.foam.with_budget(kept.size + circles.size)
     expect circles.all(circle => foam.add(circle))
   }
 }
