@@ -84,17 +84,14 @@ fn survey(ground: Ground, circle: Circle, counts_rim: Bool) -> Shares {
       }
 
       proof overlap_off_the_rim(circle, column, row)
-      if not reaches_into(circle, column, row) { continue }
       under = ground.ink(column, row)
       if covers_cell(circle, column, row) {
         least[under] += cell_area
         most[under] += cell_area
-      } else if counts_rim {
-        area = count_overlap(circle, column, row)
-        least[under] += area
-        most[under] += area
-      } else {
-        most[under] += cell_area
+      } else if reaches_into(circle, column, row) {
+        counted = if counts_rim { count_overlap(circle, column, row) } else { 0 }
+        least[under] += counted
+        most[under] += if counts_rim { counted } else { cell_area }
       }
     }
 
