@@ -61,8 +61,8 @@ decides which are let in. That goes for a poster that's read back from storage t
 - That counting those squares agrees with a circle's true area. The chosen paint may trail another
   by 0.2% of the circle at most, or 0.5% if its radius is between half a cell and one.
 - That a gesture paints the right cells, and that a click pops the bubble under it.
-- That the page and the SVG show the circles that the rules accepted. Of the PNG, only the size is
-  tested.
+- That the page, the SVG and the PNG show the circles that the rules accepted. One PNG is compared
+  pixel by pixel, apart from the blended pixels on the rims.
 - The count and the coverage that are shown, Undo, storage, the keys and touch.
 
 `stet prove --thorough` checks the proofs, and `stet test --thorough --scripts` runs the tests.

@@ -1,5 +1,6 @@
-import test_tabs { becomes_true, open_tab }
+import test_tabs { BrowserTab, becomes_true, open_tab }
 import ./page_helpers { blank_tab, drawn }
+import ./png_helpers { Picture, read_png }
 
 with test_tabs
 
@@ -24,10 +25,50 @@ test "a blank sheet can't be saved" {
   expect tab.is_disabled("Save SVG") and tab.is_disabled("Save PNG")
 }
 
-test "the PNG is 3,200 pixels square" {
-  tab = open_tab("/")
+fn saved_png(tab: BrowserTab) -> Picture {
   tab.click("Save PNG")
   expect becomes_true(10s, () => tab.downloads().size == 1)
-  file = tab.downloads()[0].body
-  expect file[1..4] == "PNG".bytes and file.be32(16) == 3200 and file.be32(20) == 3200
+  read_png(tab.downloads()[0].body)
 }
+
+// A color such as "#1d2b24", as an opaque pixel.
+fn pixel_of(color: Str) -> u32 {
+  u32("{color[1..]}ff".parse_digits(16) else panic("it's hex"))
+}
+
+// A browser blends the pixels that are this near to a rim.
+const blended_pixels = 1.0
+
+test "the PNG is 3,200 pixels square, and shows the sheet's bubbles on its paper" {
+  set_time_limit(3m)
+  tab = open_tab("/")
+  tab.type("Budget", "200")
+  tab.click("Orchard")
+  picture = saved_png(tab)
+  expect picture.width == 3200 and picture.height == 3200
+
+  // A pixel that's on a rim isn't judged, and is left as 0 here.
+  var expected = List.filled(3200 * 3200, pixel_of("#1d2b24"))
+  for rank in 1..=160 {
+    bubble = drawn(tab, rank)
+    (x, y, radius, color) =
+      (bubble.x * 4.0, bubble.y * 4.0, bubble.radius * 4.0, pixel_of(bubble.color))
+    for row in pixel_at(y - radius - 2.0)..=pixel_at(y + radius + 2.0) {
+      for column in pixel_at(x - radius - 2.0)..=pixel_at(x + radius + 2.0) {
+        outside = (F64(column) + 0.5 - x).hypot(F64(row) + 0.5 - y) - radius
+        if outside < blended_pixels {
+          expected[row * 3200 + column] = if outside < -blended_pixels { color } else { 0 }
+        }
+      }
+    }
+  }
+
+  var wrong = 0
+  for at, pixel in expected {
+    if pixel != 0 and picture.pixel(at % 3200, at / 3200) != pixel { wrong += 1 }
+  }
+
+  expect wrong == 0 and expected.count(pixel => pixel == 0) < expected.size / 50
+}
+
+fn pixel_at(position: F64) -> Int { position.to_int_clamped(0, 3199) }
