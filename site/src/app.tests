@@ -1,5 +1,7 @@
 import test_tabs { css, open_tab }
-import ./page_helpers { blank_tab, bubble_count, count_colored, drag_along, drawn, tally }
+import ./page_helpers {
+  blank_tab, bubble_count, count_colored, drag_along, drawn, saved_circles, tally,
+}
 
 with test_tabs
 
@@ -91,6 +93,30 @@ test "a pop replaces its bubble with smaller ones, and leaves the others where t
   expect count_colored(tab, "#ffc93c") > 10 and count_colored(tab, "#f2473f") == 1
   tab.click("Undo")
   expect bubble_count(tab) == 2
+}
+
+test "in a full picture, a click pops the bubble under it and changes no other" {
+  tab = open_tab("/")
+  before = saved_circles(tab)
+  target = drawn(tab, each(1, 40))
+  tab.click("Pop")
+  drag_along(tab, [(target.x.to_int_clamped(), target.y.to_int_clamped())])
+
+  after = saved_circles(tab)
+  [gone] = before.filter(line => not after.has(line)) else panic("just one bubble goes")
+  expect gone.contains("cx=\"{target.x}\" cy=\"{target.y}\"")
+  expect after.size > before.size and after.size == bubble_count(tab)
+}
+
+test "the chosen budget outlasts a mark, a level of detail, a scheme and another picture" {
+  tab = open_tab("/")
+  tab.type("Budget", "150")
+  match each("a mark", "Crisp", "Orchard", "Lettering") {
+    "a mark" => drag_along(tab, [(600, 60), (740, 60)])
+    button => tab.click(button)
+  }
+
+  expect tab.value("Budget") == "150" and bubble_count(tab) == 120
 }
 
 test "pops never go over the budget, and the page says when it's spent" {

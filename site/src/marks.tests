@@ -1,3 +1,4 @@
+import math
 import ./ground { bare }
 import ./helpers { box }
 
@@ -31,4 +32,63 @@ test "a shape with no inside paints nothing" {
   expect marked(:shape, []).painted_cells() == 0
   expect marked(:shape, [(5, 5)]).painted_cells() == 0
   expect marked(:shape, [(5, 5), (5, 90)]).painted_cells() == 0
+}
+
+// The tests below mark the sheet's top left corner, and ask of each cell whether it should be
+// painted.
+type Place = Int where -10 <= it <= 40
+type Path = List<(Place, Place)> where 1 <= it.size <= 6
+type Width = Int where 1 <= it <= 30
+
+// How far a point is from a line, found by trying many points along it.
+fn sampled_distance(x: F64, y: F64, from: (Int, Int), to: (Int, Int)) -> F64 {
+  var least = 1000.0
+  for step in 0..=100 {
+    (done, left) = (F64(step) / 100.0, F64(100 - step) / 100.0)
+    (at_x, at_y) = (F64(from.0) * left + F64(to.0) * done, F64(from.1) * left + F64(to.1) * done)
+    least = min(least, (x - at_x).hypot(y - at_y))
+  }
+
+  least
+}
+
+test "a stroke paints the cells within half its width of its path" (path: Path, width: Width) {
+  ground = marked(:stroke(F64(width)), path.map(((x, y)) => (Int(x), Int(y))))
+  for row in 0..56 by 3 {
+    for column in 0..56 {
+      var distance = 1000.0
+      for i, to in path {
+        from = path[max(i - 1, 0)]
+        distance = min(distance, sampled_distance(F64(column) + 0.5, F64(row) + 0.5, from, to))
+      }
+
+      // The samples are under 0.72 cells apart, so they may overstate a distance by half of that.
+      if distance < F64(width) / 2.0 - 1e-9 { expect ground.ink(column, row) == 1 }
+      if distance > F64(width) / 2.0 + 0.36 { expect ground.ink(column, row) == bare }
+    }
+  }
+}
+
+// How many times an outline goes around a point. It's none for a point on the outline.
+fn turns_around(x: F64, y: F64, outline: Path) -> F64? {
+  var turned = 0.0
+  for i, from in outline {
+    to = outline[(i + 1) % outline.size]
+    (ax, ay, bx, by) = (F64(from.0) - x, F64(from.1) - y, F64(to.0) - x, F64(to.1) - y)
+    (cross, dot) = (ax * by - ay * bx, ax * bx + ay * by)
+    if cross == 0.0 and dot < 0.0 { return none }
+    turned += cross.atan2(dot)
+  }
+
+  turned / math.tau
+}
+
+test "a shape paints the cells that its outline goes around" (outline: Path) {
+  ground = marked(:shape, outline.map(((x, y)) => (Int(x), Int(y))))
+  for row in 0..45 {
+    for column in 0..45 {
+      turns = turns_around(F64(column) + 0.5, F64(row) + 0.5, outline) else continue
+      expect (ground.ink(column, row) == 1) == (turns.abs() > 0.5)
+    }
+  }
 }

@@ -134,7 +134,12 @@ fn read_lengths(edit bits: low_bits.Reader, count: Int) -> List<Int> {
   lengths
 }
 
-fn read_block(edit bits: low_bits.Reader, symbol_lengths: [Int], distance_lengths: [Int], edit out: List<u8>) {
+fn read_block(
+  edit bits: low_bits.Reader,
+  symbol_lengths: [Int],
+  distance_lengths: [Int],
+  edit out: List<u8>,
+) {
   (symbols, distances) = (code_of(symbol_lengths), code_of(distance_lengths))
   loop {
     symbol = read_symbol(edit bits, symbols)

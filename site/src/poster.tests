@@ -2,6 +2,7 @@ import ./examples { Example }
 import ./ground { Ink, bare }
 import ./helpers { are_touching, box, circle_at, paint_box, stroke }
 import ./paints { Scheme }
+import ./stored { stored_form }
 
 fn poster_of(marks: [Mark], budget: Budget) -> Poster {
   Poster(marks, budget, :balanced, Scheme.midnight.paints())
@@ -181,14 +182,20 @@ fn Poster.after_step(self, step: Step) -> Poster {
       @with_mark(mark) else self
     }
     :pop(_, _) if @foam.bubbles.is_empty() => self
-    :pop(which, seed) => @with_pop(Int(which) % @foam.bubbles.size, seed) else self
+    :pop(which, seed) => {
+      index = Int(which) % @foam.bubbles.size
+      after = @with_pop(index, seed) else return self
+      refill_area = new_circles(self, after).sum(circle => circle.radius.pow(2))
+      expect refill_area * 100 >= @foam.bubbles[index].circle.radius.pow(2) * 45
+      after
+    }
     :budget(budget) => @with_budget(budget)
     :detail(level) => @with_detail(level)
   }
 }
 
-// The rules are proved, so this is after what they leave out: a panic in the search, and a search
-// whose proposals are refused.
+// The rules are proved, so this is after what they leave out: a panic in the search, a search
+// whose proposals are refused, a meager refill, and a poster that doesn't come back from storage.
 test "after any steps, the rules accept all that the search proposes" (steps: [Step; 4]) {
   set_time_limit(10m)
   var poster = poster_of([stroke(1, 150, [(200, 300), (500, 400)])], 200)
@@ -199,4 +206,6 @@ test "after any steps, the rules accept all that the search proposes" (steps: [S
     var foam = poster.foam.with_budget(kept.size + circles.size)
     expect circles.all(circle => foam.add(circle))
   }
+
+  expect stored_form(poster).to_poster() == poster
 }

@@ -1,5 +1,5 @@
 import test_tabs { open_tab }
-import ./page_helpers { blank_tab, bubble_count, drawn }
+import ./page_helpers { blank_tab, bubble_count, drawn, hold_along }
 
 with test_tabs
 
@@ -35,6 +35,18 @@ test "two tabs take turns on one poster, and neither can undo the other's work" 
   second.click("Orchard")
   expect drawn(first, 1).color == "#c2553d" and bubble_count(first) == 80
   expect first.is_disabled("Undo") and second.is_enabled("Undo")
+}
+
+test "a stroke that's under way lands on the poster that another tab has just made" {
+  (first, second) = (open_tab("/"), open_tab("/"))
+  hold_along(first, [(700, 60)])
+  second.click("Blank sheet")
+  second.type("Budget", "100")
+  first.pointer_up()
+  for tab in [first, second] {
+    expect bubble_count(tab) == 1 and drawn(tab, 1).is_about(700, 60, 35)
+    expect tab.value("Budget") == "100"
+  }
 }
 
 test "if what's stored can't be read, the page starts afresh" {
