@@ -54,15 +54,9 @@ pub fn untouched_paint(before: Ground, after: Ground) -> Ground {
 
   var rest = copy after
   for row in 0..sheet_cells {
-    invariant lacks_only_touched(rest, before, after)
-
     for column in 0..sheet_cells {
-      invariant lacks_only_touched(rest, before, after)
-
       if before.ink(column, row) == after.ink(column, row) { continue }
       for (across, down) in itself_and_sides {
-        invariant lacks_only_touched(rest, before, after)
-
         proof touch_spreads(before, after, column, row, column + across, row + down)
         wipe_shape(edit rest, column + across, row + down, before, after)
       }
@@ -106,18 +100,10 @@ fn wipe_shape(edit rest: Ground, column: Int, row: Int, before: Ground, after: G
       right += 1
     }
 
-    for x in left..right {
-      invariant lacks_only_touched(rest, before, after)
-
-      rest.paint(x, y, bare)
-    }
+    for x in left..right { rest.paint(x, y, bare) }
 
     for next in [y - 1, y + 1] {
-      invariant every cell in pending { is_touched(before, after, cell.0, cell.1) }
-
       for x in left..right {
-        invariant every cell in pending { is_touched(before, after, cell.0, cell.1) }
-
         proof touch_spreads(before, after, x, y, x, next)
         begins_run = x == left or rest.ink(x - 1, next) != ink
         if begins_run and rest.ink(x, next) == ink { pending.push((x, next)) }

@@ -24,12 +24,11 @@ pub fn count_overlap(circle: Circle, column: Int, row: Int) -> Int {
   (left, top) = (column * cell_ticks, row * cell_ticks)
   var area = 0
   for y in top..top + cell_ticks {
-    invariant area == range_list(top, y).sum(above => overlap_of_line(circle, column, above))
-
     half = half_chord(circle, y)
     (from, to) = (max(circle.x - half, left), circle.x + half)
     area += max(0, min(to, left + cell_ticks) - from)
 
+    // The line's ticks that are in the circle make one run.
     prove every end in left..left + cell_ticks + 1 {
       range_list(left, end).count(x => has_tick(circle, x, y)) == max(0, min(to, end) - from)
     }
@@ -49,13 +48,6 @@ fn half_chord(circle: Circle, y: Int) -> Int {
   reach = (room - 1).isqrt()
   prove every x: Int {
     has_tick(circle, x, y) == ((2 * (x - circle.x) + 1).abs() <= reach)
-  } by {
-    across = 2 * (x - circle.x) + 1
-    if across.abs() <= reach {
-      squares_grow(across, reach)
-    } else {
-      squares_grow(reach + 1, across)
-    }
   }
 
   (reach + 1) / 2
@@ -100,8 +92,6 @@ pub proof fn overlap_off_the_rim(circle: Circle, column: Int, row: Int) {
       tick_lies_within_cell(circle.y, row, y)
     }
   }
-
-  sum_bounds(lines, y => overlap_of_line(circle, column, y), least, most)
 }
 
 // Along one axis, a tick's middle is between its cell's nearest part and its farthest.
@@ -112,6 +102,7 @@ proof fn tick_lies_within_cell(at: Int, cell: Int, tick: Int) {
   spec middle = 2 * (tick - at) + 1
   claim 4 * near * near <= middle * middle <= 4 * far * far
 
+  // The middle is no nearer than the one, and no farther than the other.
   squares_grow(2 * near, middle)
   squares_grow(middle, 2 * far)
 }

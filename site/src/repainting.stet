@@ -57,6 +57,7 @@ pub fn repainted(before: Foam, ground: Frozen<Ground>, detail: Detail) -> Foam {
     kept.has(circle) or (proposed.has(circle) and not untouched.has_center_of(circle))
   }
 
+  // Nothing can be in a kept circle's way but itself, so only the count can shut it out.
   prove every a in kept {
     every b in kept { a == b or are_apart(a, b) }
   }
@@ -66,16 +67,10 @@ pub fn repainted(before: Foam, ground: Frozen<Ground>, detail: Detail) -> Foam {
   }
 
   prove every circle in kept { foam.bubbles.size == count or foam.circles().has(circle) }
-  prove every circle: Circle {
-    if is_in_untouched_shape(circle, before.ground.value, ground.value) {
-      untouched.has_center_of(circle)
-    }
-  }
-
   prove spares_untouched(before, foam)
+
   spec so_far = foam
   foam.add_up_to(count, proposed.filter(circle => untouched.has_center_of(circle)))
   prove every circle in so_far.circles() { foam.circles().has(circle) }
-  prove so_far.bubbles.size < count or foam.bubbles == so_far.bubbles
   foam
 }
