@@ -2,7 +2,7 @@
 // around itself, and those join the queue.
 import math { tau }
 import random
-import ./circle { Circle, in_cells }
+import ./circle { Circle, in_cells, sheet_cells }
 import ./detail { Detail }
 import ./disc { Disc, disc_of }
 import ./foam { least_refill_radius }
@@ -94,8 +94,16 @@ fn first_in(space: Disc, neighbors: [Disc], count: Size, seed: Int) -> Disc {
 fn is_worthier(a: Candidate, b: Candidate) -> Bool { a.worth > b.worth }
 
 fn Packer.offer(edit self, kind: Kind, disc: Disc, discount: F64 = 1.0) {
-  worth = @detail.worth(@ground.value, disc) * discount
-  @queue.push(Candidate { kind, disc, worth }, is_worthier)
+  @queue.push(Candidate { kind, disc, worth: @worth(disc) * discount }, is_worthier)
+}
+
+// A refill may have as few as two circles, so its large gaps come before any that a border boosts.
+fn Packer.worth(self, disc: Disc) -> F64 {
+  if @space is some(space) and disc.radius > space.radius / 3.0 {
+    return F64(sheet_cells) + disc.radius
+  }
+
+  @detail.worth(@ground.value, disc)
 }
 
 // A kept circle uses up some of the count, but isn't listed.

@@ -77,6 +77,17 @@ test "a pop refills most of its space with circles that touch their neighbors" {
   expect added.sum(circle => circle.radius.pow(2)) * 100 > popped.radius.pow(2) * 80
 }
 
+test "a refill of just two circles takes the large gap, and not a small one on a border" {
+  set_time_limit(2m)
+  crisp = poster_of(Example.fish.marks(), 1000).with_detail(:crisp)
+  before = Poster { ..crisp, foam: crisp.foam.with_budget(801) }
+  for index in 0..120 {
+    added = new_circles(before, before.after_pop(index, index))
+    popped = before.foam.bubbles[index].circle
+    expect added.sum(circle => circle.radius.pow(2)) * 100 >= popped.radius.pow(2) * 45
+  }
+}
+
 test "each seed refills a lone bubble in its own way" {
   before = poster_of([stroke(1, 200, [(300, 300)])], 100)
   expect new_circles(before, before.after_pop(0, 1)) != new_circles(before, before.after_pop(0, 2))
