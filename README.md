@@ -8,6 +8,11 @@ It's written in Stet, whose web pages are experimental. It has only been tried i
     stet run        # serves it at http://127.0.0.1:8080, and needs Node 22.15 or later
     stet release    # writes the site to site/dist
 
+## An open question
+
+The brief says that a pop refills its space, but refills get smaller, and that has to end somewhere.
+Here a bubble that's under 1.3 cells wide can't be popped. Only earlier pops make one that small.
+
 ## Using it
 
 - **Brush** paints a stroke, **Shape** fills an outline, and **Eraser** takes paint away. The shapes
@@ -34,32 +39,44 @@ decides which are let in. That goes for a poster that's read back from storage t
 **Proved,** for every poster:
 
 - No two circles overlap, so no spot is covered twice.
-- No circle spills onto a bare cell or off the sheet, by however little. One that keeps this rule,
-  overlaps no other and is within the budget is never refused.
+- No circle spills onto a bare cell or off the sheet, by however little.
 - The count never exceeds the budget.
-- A pop leaves every other bubble's place, size and color as they were. It puts back at least one
-  bubble, and never the popped one. Each new one takes some of its space, and is at least a cell
-  wide. A pop is refused just when its bubble is under 1.3 cells wide.
-- Raising the budget leaves every bubble as it was. Lowering it adds none and changes none, and drops
-  only as many as bring the count down to four fifths of it.
-- A mark, a pop and a change of detail all keep the chosen budget.
-- A bubble whose shape a mark didn't touch stays where it was, with two exceptions. It goes if it
-  leaned over paint that was erased. And it may go to share the budget, but then the count is at
-  four fifths of that, nothing new is in its place, and no untouched shape has gained a bubble. A
-  shape is a connected patch of one paint, a bubble belongs to the one under its center, and a mark
-  touches a shape by changing a cell in it or beside it.
+- `Foam` lets in every circle that's offered to it and keeps those three rules.
 - No paint covers more of a circle's ground than the one that it has, and a tie goes to the lower
   pot. Ground is counted in squares a hundredth of a cell wide, by whether their middles are in the
   circle.
 - No two pots hold the same color.
 
+**Proved,** for every change of these kinds:
+
+- A pop leaves every other bubble's place, size and color as they were. It puts back at least one
+  bubble, and never the popped one. Each new one takes some of its space, and is at least a cell
+  wide. A pop is refused just when its bubble is under 1.3 cells wide.
+- Raising the budget leaves every bubble as it was. Lowering it adds none and changes none, and
+  drops only as many as bring the count down to four fifths of it.
+- A mark, a pop and a change of detail all keep the chosen budget and the paints' colors.
+- A bubble whose shape a mark didn't touch keeps its place and size, with two exceptions. It goes if
+  it leaned over paint that was erased. And it may go to share the budget, but then the count is at
+  four fifths of that, nothing new is in its place, and no untouched shape has gained a bubble. A
+  shape is a connected patch of one paint, a bubble belongs to the one under its center, and a mark
+  touches a shape by changing a cell in it or beside it.
+
+The proofs stop at the `Poster`, and don't cover the controls that change it or the views that draw
+it. Nor do they show that a change finishes without a panic, which would leave the poster as it was.
+
+**Checked as it runs:** every circle from the search or from storage is put to the rules above, and
+is left out if it fails. So the search itself isn't proved.
+
 **Only tested:**
 
 - That the paint gets filled at all, and well: the largest circles go along the middle, circles
-  touch their neighbors to a twentieth of a cell, borders and corners get extra, and a pop's
-  refill takes most of its space. A shape's first bubble has no neighbor, and on a tight budget others may lack one.
-- That counting those squares agrees with a circle's true area. The chosen paint may trail another
-  by 0.2% of the circle at most, or 0.5% if its radius is between half a cell and one.
+  touch their neighbors to a twentieth of a cell, and borders and corners get extra. A shape's first
+  bubble has no neighbor, and after pops or on a tight budget others may lack one.
+- That a pop's refill has at least 45% of the popped bubble's area.
+- That touched shapes are packed afresh, and that the bubbles which go to share the budget are the
+  small ones. Those on borders and in corners last longer.
+- That counting squares agrees with a circle's true area. In the tests, the chosen paint never
+  trails another by over 0.2% of the circle, or 0.5% if its radius is between half a cell and one.
 - That a gesture paints the right cells, and that a click pops the bubble under it.
 - That the page, the SVG and the PNG show the circles that the rules accepted. One PNG is compared
   pixel by pixel, apart from the blended pixels on the rims.
@@ -74,8 +91,9 @@ It's all in site/src.
 | Part | Files |
 |-|-|
 | The proved rules | circle, overlap, ground, survey, foam, paints |
+| The proved changes | poster, repainting, changes |
 | The search | packing, room, middles, detail, disc, point |
-| A poster and its changes | poster, marks, changes, repainting, examples |
+| Gestures and pictures | marks, examples |
 | Files and storage | svg_file, stored, runs, downloads |
 | The page's state | studio, hand, commands |
 | Its views | app, sheet, drawing, toolbox, settings_panel, help |
