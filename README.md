@@ -57,9 +57,10 @@ decides which are let in. That goes for a poster that's read back from storage t
 - A mark, a pop and a change of detail all keep the chosen budget and the paints' colors.
 - A bubble whose shape a mark didn't touch keeps its place and size, with two exceptions. It goes if
   it leaned over paint that was erased. And it may go to share the budget, but then the count is at
-  four fifths of that, nothing new is in its place, and no untouched shape has gained a bubble. A
-  shape is a connected patch of one paint, a bubble belongs to the one under its center, and a mark
-  touches a shape by changing a cell in it or beside it.
+  four fifths of that, nothing new is in its place, and every new bubble is in a touched shape or
+  takes space from a bubble that the mark disturbed. A shape is a connected patch of one paint, a
+  bubble belongs to the one under its center, and a mark touches a shape by changing a cell in it or
+  beside it.
 
 The proofs stop at the `Poster`, and don't cover the controls that change it or the views that draw
 it. Nor do they show that a change finishes without a panic, which would leave the poster as it was.

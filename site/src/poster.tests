@@ -46,6 +46,18 @@ test "a bubble of an untouched shape goes if it leans over paint that's erased" 
   expect poster.foam.circles().any(circle => not are_apart(circle, leaning))
 }
 
+test "on a full budget, a large bubble that leaned over erased paint still leaves no hole" {
+  marks = [stroke(2, 60, [(100, 430), (700, 430)]), stroke(1, 200, [(100, 300), (700, 300)])]
+  var full = poster_of(marks, 50).with_detail(:loose)
+  for seed in 0..8 { full = full.after_pop(1, seed) }
+  leaning = full.foam.bubbles[0].circle
+  expect full.foam.spare() == 0 and leaning.y + leaning.radius > 40_900
+
+  after = full.after(stroke(bare, 10, [(leaning.x / 100, 412)])).foam.circles()
+  expect not after.has(leaning)
+  expect after.any(circle => not are_apart(circle, leaning) and circle.radius > 9000)
+}
+
 test "a mark that changes nothing is no change, and erasing everything leaves no bubbles" {
   dab = stroke(1, 100, [(300, 300)])
   expect poster_of([dab], 100).with_mark(dab) is none
