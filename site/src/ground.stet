@@ -124,9 +124,13 @@ proof fn reaches_the_cell_of_each_point(circle: Circle, x: Int, y: Int, left: In
     reaches_into(circle, left / cell_ticks, top / cell_ticks)
   }
 
-  // On each axis, the point is within the radius, and is no nearer than its cell's nearest part.
+  // Across, the point is within the radius.
   if (x - circle.x).abs() >= circle.radius { squares_grow(circle.radius, x - circle.x) }
+
+  // So it is downward.
   if (y - circle.y).abs() >= circle.radius { squares_grow(circle.radius, y - circle.y) }
+
+  // On each axis, it's no nearer than its cell's nearest part.
   if is_on_a_cell {
     squares_grow(distance_to_cell(circle.x, left / cell_ticks), x - circle.x)
     squares_grow(distance_to_cell(circle.y, top / cell_ticks), y - circle.y)

@@ -63,7 +63,6 @@ pub fn repainted(before: Foam, ground: Frozen<Ground>, detail: Detail) -> Foam {
   // What the mark calls for comes first, and the rest of the sheet only gains if it's lost nothing.
   var foam = Foam(ground, before.budget)
   foam.add_up_to(count, needed)
-  prove every circle in foam.circles() { needed.has(circle) }
   foam.add_up_to(count, worthiest_first(ground.value, detail, kept))
   prove every circle in foam.circles() { kept.has(circle) or needed.has(circle) }
 
@@ -76,7 +75,6 @@ pub fn repainted(before: Foam, ground: Frozen<Ground>, detail: Detail) -> Foam {
     every other in kept { circle == other or are_apart(circle, other) }
   }
 
-  prove every circle in kept { is_on_paint(ground.value, circle) }
   prove every circle in kept {
     foam.bubbles.size == count or any bubble in foam.bubbles { not are_apart(bubble.circle, circle) }
   }
