@@ -1,6 +1,6 @@
 // The paint on the sheet, and what a circle finds beneath it.
 import ./circle { Circle, cell_ticks, holds, sheet_cells, sheet_ticks, squares_grow }
-import ./overlap { distance_to_cell, reaches_into }
+import ./overlap { Place, distance_to_cell, reaches_into }
 
 pub const pot_count = 8
 pub const bare = 0
@@ -107,7 +107,7 @@ pub fn Ground.supports(self, circle: Circle) -> Bool {
   true
 }
 
-fn Ground.spills_into(self, circle: Circle, column: Int, row: Int) -> Bool {
+fn Ground.spills_into(self, circle: Circle, column: Place, row: Place) -> Bool {
   @ink(column, row) == bare and reaches_into(circle, column, row)
 }
 
@@ -137,7 +137,7 @@ proof fn reaches_the_cell_of_each_point(circle: Circle, x: Int, y: Int, left: In
   }
 }
 
-proof fn spills_at_the_nearest_point(ground: Ground, circle: Circle, column: Int, row: Int) {
+proof fn spills_at_the_nearest_point(ground: Ground, circle: Circle, column: Place, row: Place) {
   require ground.spills_into(circle, column, row)
   claim not is_on_paint(ground, circle)
 

@@ -1,5 +1,8 @@
 // How a circle lies over one cell of the sheet. Areas are in square ticks.
-import ./circle { Circle, cell_ticks, squares_grow }
+import ./circle { Circle, Coordinate, cell_ticks, sheet_cells, squares_grow }
+
+// A row or a column, on the sheet or just past it. In a browser, a bounded number is quicker.
+pub type Place = Int where -1 <= it <= sheet_cells
 
 pub const cell_area = cell_ticks * cell_ticks
 
@@ -18,7 +21,7 @@ spec fn overlap_of_line(circle: Circle, column: Int, y: Int) -> Int {
   range_list(column * cell_ticks, (column + 1) * cell_ticks).count(x => has_tick(circle, x, y))
 }
 
-pub fn count_overlap(circle: Circle, column: Int, row: Int) -> Int {
+pub fn count_overlap(circle: Circle, column: Place, row: Place) -> Int {
   claim result == overlap(circle, column, row)
 
   (left, top) = (column * cell_ticks, row * cell_ticks)
@@ -54,28 +57,28 @@ fn half_chord(circle: Circle, y: Int) -> Int {
 }
 
 // A circle that only touches a cell doesn't reach into it.
-pub fn reaches_into(circle: Circle, column: Int, row: Int) -> Bool {
+pub fn reaches_into(circle: Circle, column: Place, row: Place) -> Bool {
   (across, down) = (distance_to_cell(circle.x, column), distance_to_cell(circle.y, row))
   across * across + down * down < circle.radius * circle.radius
 }
 
-pub fn covers_cell(circle: Circle, column: Int, row: Int) -> Bool {
+pub fn covers_cell(circle: Circle, column: Place, row: Place) -> Bool {
   (across, down) = (distance_past_cell(circle.x, column), distance_past_cell(circle.y, row))
   across * across + down * down < circle.radius * circle.radius
 }
 
 // How far it is along one axis from `at` to the nearest part of a cell.
-pub fn distance_to_cell(at: Int, cell: Int) -> Int {
+pub fn distance_to_cell(at: Coordinate, cell: Place) -> Int {
   max(0, max(cell * cell_ticks - at, at - (cell + 1) * cell_ticks))
 }
 
 // The same, to its farthest part.
-fn distance_past_cell(at: Int, cell: Int) -> Int {
+fn distance_past_cell(at: Coordinate, cell: Place) -> Int {
   max(at - cell * cell_ticks, (cell + 1) * cell_ticks - at)
 }
 
 // Only the cells on a circle's rim have to be counted tick by tick.
-pub proof fn overlap_off_the_rim(circle: Circle, column: Int, row: Int) {
+pub proof fn overlap_off_the_rim(circle: Circle, column: Place, row: Place) {
   claim 0 <= overlap(circle, column, row) <= cell_area
   claim if covers_cell(circle, column, row) { overlap(circle, column, row) == cell_area }
   claim if not reaches_into(circle, column, row) { overlap(circle, column, row) == 0 }
@@ -95,7 +98,7 @@ pub proof fn overlap_off_the_rim(circle: Circle, column: Int, row: Int) {
 }
 
 // Along one axis, a tick's middle is between its cell's nearest part and its farthest.
-proof fn tick_lies_within_cell(at: Int, cell: Int, tick: Int) {
+proof fn tick_lies_within_cell(at: Coordinate, cell: Place, tick: Int) {
   require cell * cell_ticks <= tick < (cell + 1) * cell_ticks
 
   spec (near, far) = (distance_to_cell(at, cell), distance_past_cell(at, cell))
@@ -108,7 +111,7 @@ proof fn tick_lies_within_cell(at: Int, cell: Int, tick: Int) {
 }
 
 // A circle has nothing of the cells outside the square around it.
-pub proof fn overlap_beyond_reach(circle: Circle, column: Int, row: Int) {
+pub proof fn overlap_beyond_reach(circle: Circle, column: Place, row: Place) {
   spec distance = max(distance_to_cell(circle.x, column), distance_to_cell(circle.y, row))
   claim if distance >= circle.radius { overlap(circle, column, row) == 0 }
 

@@ -29,18 +29,17 @@ pub spec fn spares_untouched(before: Foam, after: Foam) -> Bool {
 // The count is as high as it may be, and every new bubble is where the mark called for one, and not
 // in this one's place. So it hasn't moved, or been traded for another.
 spec fn gave_up_its_share(gone: Circle, before: Foam, after: Foam) -> Bool {
-  after.bubbles.size == four_fifths(after.budget)
-    and every circle in after.circles() {
-      are_apart(circle, gone) and (before.circles().has(circle) or is_called_for(circle, before, after.ground.value))
-    }
+  after.bubbles.size == four_fifths(after.budget) and every circle in after.circles() {
+    are_apart(circle, gone)
+      and (before.circles().has(circle) or is_called_for(circle, before, after.ground.value))
+  }
 }
 
 // The circle is in a touched shape, or takes space from a bubble that the mark didn't miss.
 spec fn is_called_for(circle: Circle, before: Foam, after: Ground) -> Bool {
-  not is_in_untouched_shape(circle, before.ground.value, after)
-    or any other in before.circles() {
-      not is_missed(other, before.ground.value, after) and not are_apart(circle, other)
-    }
+  not is_in_untouched_shape(circle, before.ground.value, after) or any other in before.circles() {
+    not is_missed(other, before.ground.value, after) and not are_apart(circle, other)
+  }
 }
 
 pub fn repainted(before: Foam, ground: Frozen<Ground>, detail: Detail) -> Foam {
@@ -49,7 +48,8 @@ pub fn repainted(before: Foam, ground: Frozen<Ground>, detail: Detail) -> Foam {
   claim spares_untouched(before, result)
 
   untouched = untouched_paint(before.ground.value, ground.value)
-  (kept, lost) = split(before.circles(), circle => untouched.has_center_of(circle) and ground.supports(circle))
+  (kept, lost) =
+    split(before.circles(), circle => untouched.has_center_of(circle) and ground.supports(circle))
   count = first_fill(before.budget)
   proposed =
     pack(ground, detail, kept, count).filter(circle => kept.all(other => are_apart(circle, other)))
@@ -76,7 +76,8 @@ pub fn repainted(before: Foam, ground: Frozen<Ground>, detail: Detail) -> Foam {
   }
 
   prove every circle in kept {
-    foam.bubbles.size == count or any bubble in foam.bubbles { not are_apart(bubble.circle, circle) }
+    foam.bubbles.size == count
+      or any bubble in foam.bubbles { not are_apart(bubble.circle, circle) }
   }
 
   prove every circle in kept { foam.bubbles.size == count or foam.circles().has(circle) }

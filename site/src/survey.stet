@@ -2,7 +2,7 @@
 import ./circle { Circle, cell_ticks, sheet_cells }
 import ./ground { Ground, Pot, pot_count }
 import ./overlap {
-  cell_area, count_overlap, covers_cell, distance_to_cell, overlap, overlap_beyond_reach,
+  Place, cell_area, count_overlap, covers_cell, distance_to_cell, overlap, overlap_beyond_reach,
   overlap_off_the_rim, reaches_into,
 }
 
@@ -109,7 +109,7 @@ fn cells_within(center: Int, reach: Int) -> (Int, Int) {
 
 // The rows and columns that are out of the circle's reach can be skipped.
 proof fn rows_add_nothing(ground: Ground, circle: Circle, from: Int, to: Int) {
-  require 0 <= from <= to
+  require 0 <= from <= to <= sheet_cells
   require every row in from..to { distance_to_cell(circle.y, row) >= circle.radius }
   claim every ink in 1..=pot_count {
     share_above(ground, circle, ink, to) == share_above(ground, circle, ink, from)
@@ -121,8 +121,8 @@ proof fn rows_add_nothing(ground: Ground, circle: Circle, from: Int, to: Int) {
   }
 }
 
-proof fn columns_add_nothing(ground: Ground, circle: Circle, row: Int, from: Int, to: Int) {
-  require 0 <= from <= to
+proof fn columns_add_nothing(ground: Ground, circle: Circle, row: Place, from: Int, to: Int) {
+  require 0 <= from <= to <= sheet_cells
   require every column in from..to {
     max(distance_to_cell(circle.x, column), distance_to_cell(circle.y, row)) >= circle.radius
   }
