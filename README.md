@@ -41,7 +41,7 @@ decides which are let in. That goes for a poster that's read back from storage t
 - No two circles overlap, so no spot is covered twice.
 - No circle spills onto a bare cell or off the sheet, by however little.
 - The count never exceeds the budget.
-- `Foam` lets in every circle that's offered to it and keeps those three rules.
+- When the paint is being filled, `Foam` refuses a circle only if it would break one of those three.
 - No paint covers more of a circle's ground than the one that it has, and a tie goes to the lower
   pot. Ground is counted in squares a hundredth of a cell wide, by whether their middles are in the
   circle.
