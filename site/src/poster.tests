@@ -77,6 +77,21 @@ fn new_circles(before: Poster, after: Poster) -> List<Circle> {
   after.foam.circles()[before.foam.bubbles.size - 1..].list()
 }
 
+// How much of a popped circle's own space the added ones cover, found by trying points all over it.
+fn percent_refilled(popped: Circle, added: [Circle]) -> Int {
+  var tried = 0, covered = 0
+  for down in -50..=50 {
+    for across in -50..=50 {
+      if across * across + down * down >= 50 * 50 { continue }
+      (x, y) = (popped.x + popped.radius * across / 50, popped.y + popped.radius * down / 50)
+      tried += 1
+      if added.any(it => (it.x - x).pow(2) + (it.y - y).pow(2) < it.radius.pow(2)) { covered += 1 }
+    }
+  }
+
+  covered * 100 / tried
+}
+
 test "a pop refills most of its space with circles that touch their neighbors" {
   before = poster_of(Example.fish.marks(), 1000)
   index = each(0, 3, 20, 100)
@@ -97,6 +112,15 @@ test "a refill of just two circles takes the large gap, and not a small one on a
     added = new_circles(before, before.after_pop(index, index))
     popped = before.foam.bubbles[index].circle
     expect added.sum(circle => circle.radius.pow(2)) * 100 >= popped.radius.pow(2) * 45
+  }
+}
+
+test "a refill of just two circles goes in the popped one's space, and not in a hole beside it" {
+  var before = poster_of(Example.fish.marks(), 50)
+  for seed in 0..3 { before = before.after_pop(0, seed) }
+  expect before.foam.spare() == 1
+  for index, bubble in before.foam.bubbles {
+    expect percent_refilled(bubble.circle, new_circles(before, before.after_pop(index, 1))) >= 45
   }
 }
 
