@@ -110,8 +110,7 @@ test "a refill of just two circles takes the large gap, and not a small one on a
   before = Poster { ..crisp, foam: crisp.foam.with_budget(801) }
   for index in 0..120 {
     added = new_circles(before, before.after_pop(index, index))
-    popped = before.foam.bubbles[index].circle
-    expect added.sum(circle => circle.radius.pow(2)) * 100 >= popped.radius.pow(2) * 45
+    expect percent_refilled(before.foam.bubbles[index].circle, added) >= 45
   }
 }
 
@@ -121,6 +120,28 @@ test "a refill of just two circles goes in the popped one's space, and not in a 
   expect before.foam.spare() == 1
   for index, bubble in before.foam.bubbles {
     expect percent_refilled(bubble.circle, new_circles(before, before.after_pop(index, 1))) >= 45
+  }
+}
+
+type Few = Int where 1 <= it <= 12
+type Spare = Int where 0 <= it <= 6
+
+// So few bubbles leave large holes, which compete with the popped one's space for the refill.
+test "any pop covers 45% of its space again, however little is spare" (
+  example: Example,
+  level: Detail,
+  count: Few,
+  spare: Spare,
+  seed: u8,
+) {
+  set_time_limit(5m)
+  poster = Poster(example.marks(), 50, level, Scheme.midnight.paints())
+  var foam = Foam(poster.foam.ground, count + spare)
+  foam.add_up_to(count, poster.foam.circles())
+  before = Poster { ..poster, foam }
+  for index, bubble in before.foam.bubbles {
+    added = new_circles(before, before.after_pop(index, seed))
+    expect percent_refilled(bubble.circle, added) >= 45
   }
 }
 
@@ -232,8 +253,7 @@ fn Poster.after_step(self, step: Step) -> Poster {
     :pop(which, seed) => {
       index = Int(which) % @foam.bubbles.size
       after = @with_pop(index, seed) else return self
-      refill_area = new_circles(self, after).sum(circle => circle.radius.pow(2))
-      expect refill_area * 100 >= @foam.bubbles[index].circle.radius.pow(2) * 45
+      expect percent_refilled(@foam.bubbles[index].circle, new_circles(self, after)) >= 45
       after
     }
     :budget(budget) => @with_budget(budget)
