@@ -73,7 +73,7 @@ is left out if it fails. So the search itself isn't proved.
 - That the paint gets filled at all, and well: the largest circles go along the middle, circles
   touch their neighbors to a twentieth of a cell, and borders and corners get extra. A shape's first
   bubble has no neighbor, and after pops or on a tight budget others may lack one.
-- That a pop's refill has at least 45% of the popped bubble's area.
+- That a pop's refill covers at least 45% of the popped bubble's own space.
 - That touched shapes are packed afresh, and that the bubbles which go to share the budget are the
   small ones. Those on borders and in corners last longer.
 - That counting squares agrees with a circle's true area. In the tests, the chosen paint never

@@ -12,6 +12,11 @@ pub fn disc_of(circle: Circle) -> Disc {
 // How far outside the rim a point is. It's negative for a point inside.
 pub fn Disc.distance_to(self, point: Point) -> F64 { (point - @center).length() - @radius }
 
+// The radius of the largest disc that lies within both. It's negative if they're apart.
+pub fn Disc.shared_radius(self, other: Disc) -> F64 {
+  min(min(@radius, other.radius), (other.radius - @distance_to(other.center)) / 2.0)
+}
+
 // The disc of this radius that touches this one from outside, at this angle.
 pub fn Disc.neighbor(self, angle: F64, radius: F64) -> Disc {
   Disc { center: @center + heading(angle) * (@radius + radius), radius }

@@ -2,7 +2,7 @@
 // around itself, and those join the queue.
 import math { tau }
 import random
-import ./circle { Circle, in_cells, sheet_cells }
+import ./circle { Circle, in_cells }
 import ./detail { Detail }
 import ./disc { Disc, disc_of }
 import ./foam { least_refill_radius }
@@ -73,6 +73,7 @@ pub fn refill(
   room = Room(walls_of(ground.value, detail.lean) + discs + [disc_of(first)])
   smallest = (space.radius / 5.0).clamp(smallest_refill, detail.smallest)
   var packer = Packer { ground, detail, room, smallest, space }
+  if count <= 3 { packer.offer_across(disc_of(first), space) }
   for anchor in neighbors + [disc_of(first)] { packer.offer_gaps_around(anchor) }
   [first] + packer.place_up_to(count - 1)
 }
@@ -97,13 +98,12 @@ fn Packer.offer(edit self, kind: Kind, disc: Disc, discount: F64 = 1.0) {
   @queue.push(Candidate { kind, disc, worth: @worth(disc) * discount }, is_worthier)
 }
 
-// A refill may have as few as two circles, so its large gaps come before any that a border boosts.
+// A refill has few circles to spend, so each is worth only what it takes of the popped one's space.
 fn Packer.worth(self, disc: Disc) -> F64 {
-  if @space is some(space) and disc.radius > space.radius / 3.0 {
-    return F64(sheet_cells) + disc.radius
+  match @space {
+    some(space) => space.shared_radius(disc)
+    none => @detail.worth(@ground.value, disc)
   }
-
-  @detail.worth(@ground.value, disc)
 }
 
 // A kept circle uses up some of the count, but isn't listed.
@@ -140,6 +140,14 @@ fn Packer.offer_gaps_around(edit self, anchor: Disc) {
     if @space is some(space) and space.distance_to(gap.center) > gap.radius - 0.1 { continue }
     @offer(:gap, gap)
   }
+}
+
+// A gap's largest bubble may lie mostly outside the space. One that's blown straight across from
+// the first takes in the rest of its diameter, so those two cover about half or more. But it isn't
+// wedged, so it packs less well in a larger refill.
+fn Packer.offer_across(edit self, first: Disc, space: Disc) {
+  across = @room.wedge(first, (space.center - first.center).angle(), 0.0)
+  if across.radius >= @smallest { @offer(:gap, across) }
 }
 
 fn Packer.offer_best_near(edit self, guess: Disc) {
