@@ -28,6 +28,16 @@ test "a new shape takes its share of a full budget, and the old one's bubbles do
   expect second.foam.bubbles.all(bubble => bubble.pot == 2 or first.foam.bubbles.has(bubble))
 }
 
+test "a thin line elsewhere doesn't take a broad stroke's largest bubbles" {
+  marks = [stroke(3, 50, [(60, 100), (740, 100)]), stroke(1, 240, [(0, 500), (800, 500)])]
+  before = poster_of(marks, 300).with_detail(:crisp)
+  largest = before.foam.bubbles.filter(bubble => bubble.pot == 3 and bubble.circle.radius > 2400)
+  zigzag = stroke(2, 10, List.filled_by(20, i => (20 + 40 * i, 400 + 200 * (i % 2))))
+  after = before.after(zigzag)
+  expect largest.size == 14 and after.count_of(2) > 100
+  expect largest.count(bubble => after.foam.bubbles.has(bubble)) == 14
+}
+
 test "a shape that's widened gets larger bubbles" {
   narrow = poster_of([stroke(1, 100, [(100, 300), (700, 300)])], 200)
   wide = narrow.after(stroke(1, 100, [(100, 390), (700, 390)]))
