@@ -1,5 +1,6 @@
 import ./circle { are_apart }
 import ./foam { Foam }
+import ./ground { Ink }
 import ./helpers { are_touching, box, paint_box, stroke }
 import ./marks { Mark }
 import ./point { middle_of_cell }
@@ -116,6 +117,36 @@ test "the least worthy circles are the last to be kept" {
   fewer = worthiest_first(ground.value, :loose, first.reversed())[..40].list()
   expect fewer.all(circle => first.has(circle))
   expect first.all(circle => fewer.has(circle) or fewer.all(other => other.radius >= circle.radius))
+}
+
+// Thin lines over the two-tone square make borders and corners, which compete with its middle.
+type Spot = Int where 2 <= it <= 14
+type Thin = Int where 10 <= it <= 20
+type Line { ink: Ink, width: Thin, from: (Spot, Spot), to: (Spot, Spot) }
+type Count = Int where 40 <= it <= 200
+
+test "a bubble never comes before one that's far wider" (
+  lines: [Line; 4],
+  level: Detail,
+  count: Count,
+) {
+  set_time_limit(5m)
+  var ground = copy two_tone_square().value
+  for line in lines {
+    path = [line.from, line.to].map(((x, y)) => (x * 50, y * 50))
+    stroke(line.ink, line.width, path).apply_to(edit ground)
+  }
+
+  // When some have to go, none goes before one that's under a quarter of its width.
+  circles = pack(Frozen.of(copy ground), level, [], count)
+  ranked = worthiest_first(ground, level, circles)
+  for i, circle in ranked {
+    expect ranked[i..].all(later => later.radius <= 4 * circle.radius)
+  }
+
+  // The search puts off a bubble that would have no neighbor, so a gap may be a little wider.
+  smallest = circles.map(circle => disc_of(circle).radius).min() else panic("there's paint")
+  expect not has_gap(ground, circles, 4.5 * smallest)
 }
 
 test "bare paper, and paint too thin to hold a bubble, get none" {
