@@ -75,7 +75,8 @@ is left out if it fails. So the search itself isn't proved.
   bubble has no neighbor, and after pops or on a tight budget others may lack one.
 - That a pop's refill covers at least 45% of the popped bubble's own space.
 - That touched shapes are packed afresh, and that the bubbles which go to share the budget are the
-  small ones. Those on borders and in corners last longer.
+  small ones. Those on borders and in corners last longer, but never outlast one that's over four
+  times as wide.
 - That counting squares agrees with a circle's true area. In the tests, the chosen paint never
   trails another by over 0.2% of the circle, or 0.5% if its radius is between half a cell and one.
 - That a gesture paints the right cells, and that a click pops the bubble under it.

@@ -19,13 +19,17 @@ pub Detail is Json
 const lookout_cells = 6.0
 const lookouts: List<Point> = List.filled_by(16, i => heading(tau * F64(i) / 16.0))
 
-// Past this radius a bubble's boost stops growing, so that it never shoulders a large one aside.
+// Past this radius a bubble's boost stops growing.
 const largest_boosted = 5.0
+
+// No bubble is worth more than this many times its radius, so none shoulders a large one aside.
+const most_favor = 4.0
 
 // Bubbles are placed in order of their worth. That's their radius, plus a boost for being exposed.
 pub fn Detail.worth(self, ground: Ground, disc: Disc) -> F64 {
   exposed = exposure(ground, disc)
-  disc.radius + @boost * exposed * exposed * min(disc.radius, largest_boosted)
+  boosted = disc.radius + @boost * exposed * exposed * min(disc.radius, largest_boosted)
+  min(boosted, most_favor * disc.radius)
 }
 
 // How much of a ring just outside the disc is unlike the paint at its center. That's 0 deep inside

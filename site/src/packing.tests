@@ -1,6 +1,6 @@
 import ./circle { are_apart }
 import ./foam { Foam }
-import ./ground { Ink }
+import ./ground { Ink, bare }
 import ./helpers { are_touching, box, paint_box, stroke }
 import ./marks { Mark }
 import ./point { middle_of_cell }
@@ -59,6 +59,7 @@ fn has_gap(ground: Ground, circles: [Circle], radius: F64) -> Bool {
   room = Room(walls_of(ground, 0.0) + circles.map(disc_of))
   for row in 100..700 {
     for column in 100..700 {
+      if ground.ink(column, row) == bare { continue }
       if room.nearest(middle_of_cell(column, row), radius) is none { return true }
     }
   }
