@@ -25,3 +25,42 @@ test "a touch on the budget that the browser takes back leaves it as it was" {
   expect bubble_count(tab) == 800 and tab.value("Budget") == "1000"
   expect tab.texts(css(".settings .slider b")) == ["1,000"]
 }
+
+type Grip = mouse | finger | interrupted_finger
+
+fn drag_budget(tab: BrowserTab, grip: Grip, budget: Int) {
+  match grip {
+    :mouse => tab.point_at("Budget", place_of(tab, budget), 8.0)
+    else => tab.finger_move("Budget", place_of(tab, budget), 8.0)
+  }
+}
+
+test "however a drag on the budget ends, the budget that's shown is the poster's" {
+  set_time_limit(5m)
+  (grip, key, last) = (each(Grip.all), each("shift", "ctrl+z", "?"), each(200, 500))
+  tab = touch_screen()
+  tab.type("Budget", "500")
+  if grip == :mouse {
+    drag_budget(tab, grip, 500)
+    tab.pointer_down()
+  } else {
+    tab.finger_down("Budget", place_of(tab, 500), 8.0)
+  }
+
+  drag_budget(tab, grip, 200)
+  tab.press(key)
+  if key != "?" { drag_budget(tab, grip, last) }
+  match grip {
+    :mouse => tab.pointer_up()
+    :finger => tab.finger_up()
+    :interrupted_finger => tab.cancel_touch()
+  }
+
+  if key == "?" { tab.press("escape") }
+
+  // This picture always has the gaps for four fifths of these budgets.
+  budget = bubble_count(tab) * 5 / 4
+  expect tab.texts(css(".settings .slider b")) == [budget.with_commas()]
+  expect tab.value("Budget") == "{budget}"
+  if grip != :interrupted_finger and key != "?" { expect budget == last }
+}
