@@ -60,6 +60,12 @@ view BudgetSlider() {
   var dragged_to: Int? = none
   live budget = @dragged_to else studio.current.foam.budget
 
+  fn let_go(at: Int) {
+    @dragged_to = none
+    studio.set_budget(at.clamp(least_budget, most_budget))
+  }
+
+  // A browser sends no change if a drag ends where it began, or is interrupted.
   <section>
     <label class="slider">
       <span>"Budget" <b aria-hidden="true">{@budget.with_commas()}</b></span>
@@ -71,11 +77,10 @@ view BudgetSlider() {
         step="50"
         value={@budget}
         on.input={@dragged_to = value}
-        on.change={
-          @dragged_to = none
-          studio.set_budget(value.clamp(least_budget, most_budget))
-        }
-        on.pointerup={if @dragged_to == studio.current.foam.budget { @dragged_to = none }}
+        on.change={let_go(value)}
+        on.pointerup={if @dragged_to is some(at) { let_go(at) }}
+        on.pointercancel={@dragged_to = none}
+        on.blur={@dragged_to = none}
       />
     </label>
     <p class="spare">{spare_in_words()}</p>
