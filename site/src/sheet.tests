@@ -1,5 +1,7 @@
 import test_tabs { BrowserTab, css, open_blank_tab, open_tab }
-import ./page_helpers { blank_tab, bubble_count, drag_along, drawn, hold_along, point_at }
+import ./page_helpers {
+  blank_tab, bubble_count, drag_along, drawn, hold_along, point_at, saved_circles,
+}
 
 with test_tabs
 
@@ -87,6 +89,29 @@ test "a poster can be painted, popped, undone and saved with the keys alone" {
   tab.press("ctrl+shift+z")
   tab.press("ctrl+s")
   expect tab.downloads()[0].text().lines().size == bubble_count(tab) + 2 and bubble_count(tab) > 5
+}
+
+// Gives the sheet the focus afresh, and takes the tool from its middle to the nearest whole cell.
+fn steer_to(tab: BrowserTab, x: F64, y: F64) {
+  tab.focus("Help")
+  tab.focus(css(".sheet"))
+  for (at, back, forth) in [(x, "left", "right"), (y, "up", "down")] {
+    cells = at.round().to_int_clamped() - 400
+    key = if cells < 0 { back } else { forth }
+    for _ in 0..cells.abs() / 20 { tab.press(key) }
+    for _ in 0..cells.abs() % 20 { tab.press("shift+{key}") }
+  }
+}
+
+test "the keys can pop the smallest bubble" {
+  tab = open_tab("/")
+  (target, before) = (drawn(tab, 800), saved_circles(tab))
+  tab.press("p")
+  steer_to(tab, target.x, target.y)
+  tab.press("space")
+  after = saved_circles(tab)
+  gone = before.filter(line => not after.has(line))
+  expect gone.size == 1 and gone[0].contains("cx=\"{target.x}\" cy=\"{target.y}\"")
 }
 
 test "a mark from the keys is dropped when the focus leaves the sheet" {
