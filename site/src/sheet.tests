@@ -103,6 +103,17 @@ fn steer_to(tab: BrowserTab, x: F64, y: F64) {
   }
 }
 
+test "the keys can take the tool to any cell, as the mouse can" {
+  tab = blank_tab()
+
+  // These go from edge to edge, and fall at every distance from an arrow's stride.
+  for x in List.filled_by(20, i => 41 * i) + [800] {
+    steer_to(tab, F64(x), F64(800 - x))
+    expect tab.attribute(css(".cursor"), "cx") == "{x}"
+    expect tab.attribute(css(".cursor"), "cy") == "{800 - x}"
+  }
+}
+
 test "the keys can pop the smallest bubble" {
   tab = open_tab("/")
   (target, before) = (drawn(tab, 800), saved_circles(tab))
