@@ -15,8 +15,9 @@ pub view Help(on.close) {
     </p>
     <h2>"Keys"</h2>
     <p>
-      "1 to 8 pick a paint. On the sheet, the arrows move the tool, and Space puts it down and "
-      "lifts it. Escape drops an unfinished mark. Hold Shift as you drag for a straight line."
+      "1 to 8 pick a paint. On the sheet, the arrows move the tool, in fine steps with Shift, and "
+      "Space puts it down and lifts it. Escape drops an unfinished mark. Hold Shift as you drag "
+      "for a straight line."
     </p>
     <shortcuts.Sheet commands={commands.listed}/>
     <button class="primary" on.click={on.close()}>"Got it"</button>

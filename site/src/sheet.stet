@@ -5,8 +5,9 @@ import ./hand
 import ./point { Point }
 import ./studio
 
-// How many cells an arrow key moves the tool by.
+// How many cells an arrow key moves the tool by. With Shift it's few enough to reach any bubble.
 const key_step = 20.0
+const fine_key_step = 1.0
 const sheet_side = F64(sheet_cells)
 
 // Where the tool is, while it's over the sheet.
@@ -44,11 +45,12 @@ fn lift_pointer(event: PointerEvent) {
 fn press_key(event: KeyEvent) {
   is_pointer_down = @holder is not none and hand.mark is not none
   if is_pointer_down or event.ctrl or event.meta or event.alt { return }
+  step = if event.shift { fine_key_step } else { key_step }
   match event.key {
-    "ArrowLeft" => nudge(-key_step, 0.0)
-    "ArrowRight" => nudge(key_step, 0.0)
-    "ArrowUp" => nudge(0.0, -key_step)
-    "ArrowDown" => nudge(0.0, key_step)
+    "ArrowLeft" => nudge(-step, 0.0)
+    "ArrowRight" => nudge(step, 0.0)
+    "ArrowUp" => nudge(0.0, -step)
+    "ArrowDown" => nudge(0.0, step)
     " " | "Enter" => if not event.repeat { press_or_lift() }
     else => return
   }
@@ -90,7 +92,7 @@ pub view Sheet() {
   <div
     class="sheet"
     role="application"
-    aria-label="The sheet. Arrows move the tool, and Space puts it down and lifts it."
+    aria-label="The sheet. Arrows move the tool, finely with Shift. Space puts it down and lifts it."
     tabindex="0"
     style.background-color={@paints.paper}
     on.keydown={press_key(event)}
