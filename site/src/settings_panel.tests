@@ -1,5 +1,11 @@
+import json
 import test_tabs { BrowserTab, css, open_blank_tab }
+import ./helpers { box, circle_at }
 import ./page_helpers { bubble_count }
+import ./paints { Scheme }
+import ./poster { Budget }
+import ./runs { runs_of }
+import ./stored { Stored }
 
 with test_tabs
 
@@ -63,4 +69,30 @@ test "however a drag on the budget ends, the budget that's shown is the poster's
   expect tab.texts(css(".settings .slider b")) == [budget.with_commas()]
   expect tab.value("Budget") == "{budget}"
   if grip != :interrupted_finger and key != "?" { expect budget == last }
+}
+
+// Opens a poster that has as many bubbles as its budget allows.
+fn spent_tab(budget: Budget) -> BrowserTab {
+  paints = Scheme.midnight.paints()
+  spent = Stored {
+    paint: runs_of(box(0, 0, 800, 800)),
+    circles: List.filled_by(budget, i => circle_at(5 + i % 80 * 10, 5 + i / 80 * 10, 5)),
+    budget,
+    detail: :crisp,
+    paper: paints.paper,
+    pots: paints.pots,
+  }
+
+  tab = open_blank_tab()
+  tab.store(:local, "poster", json.encode(spent))
+  tab.visit("/")
+  tab
+}
+
+test "the page advises raising a spent budget just when its slider can go higher" {
+  set_time_limit(2m)
+  budget = each(50, 2950, 3000)
+  tab = spent_tab(budget)
+  expect bubble_count(tab) == budget and tab.has_text(css(".spare"), "It's all spent")
+  expect tab.has_text(css(".spare"), "Raise it") == (tab.attribute("Budget", "max") != "{budget}")
 }
