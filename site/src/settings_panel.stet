@@ -90,6 +90,7 @@ view BudgetSlider() {
 fn spare_in_words() -> Text {
   foam = studio.current.foam
   if foam.spare() == 0 {
+    if foam.budget == most_budget { return "It's all spent, so a pop leaves one smaller bubble." }
     return "It's all spent. Raise it to give pops a full refill."
   }
 
