@@ -8,10 +8,19 @@ It's written in Stet, whose web pages are experimental. It has only been tried i
     stet run        # serves it at http://127.0.0.1:8080, and needs Node 22.15 or later
     stet release    # writes the site to site/dist
 
-## An open question
+## Open questions
 
-The brief says that a pop refills its space, but refills get smaller, and that has to end somewhere.
-Here a bubble that's under 1.3 cells wide can't be popped. Only earlier pops make one that small.
+- **Should the smallest bubbles pop?** The brief says that a pop refills its space, but refills get
+  smaller, and that has to end somewhere. Here a bubble that's under 1.3 cells wide can't be popped.
+  Only earlier pops make one that small.
+- **Should pops outlast a mark elsewhere?** Here the mark frees the budget's last fifth by dropping
+  small bubbles, which are often refills, so a small popped bubble's space can end up empty. Keeping
+  them would leave later pops with nothing to spend.
+- **Which shape gives way when the budget is too small for all?** Here a thin line can outrank a
+  stroke that's up to four times as wide, which then keeps little but its ends, and older lines turn
+  to dots that don't touch. The page gives no warning. Going by size alone would lose the lines.
+- **Should "Start again from" ask first?** Here it replaces the only saved poster at once. Undo
+  brings that back, but not after a reload, or after a change in another tab.
 
 ## Using it
 
@@ -26,9 +35,11 @@ Here a bubble that's under 1.3 cells wide can't be popped. Only earlier pops mak
   lowering it only drops them.
 - **Detail** sets how closely bubbles follow borders and corners, and how small they get. Changing
   it packs the whole sheet afresh.
-- There are eight paints. Any of them can be changed, as can the paper, but no two can be the same.
+- There are eight paints, and no two can be the same. Any of them can be changed, as can the paper,
+  which may match a paint and so hide its bubbles.
 - **Save SVG** writes a file with nothing in it but circles. **Save PNG** is 3,200 pixels square.
-- The poster is kept in the browser between visits, and Undo goes back 60 steps. `?` lists the keys.
+- The poster is kept in the browser between visits. Undo goes back 60 steps, within one visit.
+- The keys can paint and pop too, and Shift makes an arrow move by one cell. `?` lists them.
 
 ## The rules
 
@@ -62,8 +73,10 @@ decides which are let in. That goes for a poster that's read back from storage t
   bubble belongs to the one under its center, and a mark touches a shape by changing a cell in it or
   beside it.
 
-The proofs stop at the `Poster`, and don't cover the controls that change it or the views that draw
-it. Nor do they show that a change finishes without a panic, which would leave the poster as it was.
+The proofs don't say which bubbles go to share the budget, or how much of a popped bubble's space is
+refilled. They stop at the `Poster`, and don't cover the controls that change it or the views that
+draw it. Nor do they show that a change finishes without a panic, which would leave the poster as it
+was.
 
 **Checked as it runs:** every circle from the search or from storage is put to the rules above, and
 is left out if it fails. So the search itself isn't proved.
