@@ -8,33 +8,33 @@ It's written in Stet, whose web pages are experimental. It has only been tried i
     stet run        # serves it at http://127.0.0.1:8080, and needs Node 22.15 or later
     stet release    # writes the site to site/dist
 
-## Open questions
-
-- **Should the smallest bubbles pop?** The brief says that a pop refills its space, but refills get
-  smaller, and that has to end somewhere. Here a bubble that's under 1.3 cells wide can't be popped.
-  Only earlier pops make one that small.
-- **Should pops outlast a mark elsewhere?** Here the mark frees the budget's last fifth by dropping
-  small bubbles, which are often refills, so a small popped bubble's space can end up empty. Keeping
-  them would leave later pops with nothing to spend.
-- **Which shape gives way when the budget is too small for all?** Here a thin line can outrank a
-  stroke that's up to four times as wide, which then keeps little but its ends, and older lines turn
-  to dots that don't touch. The page gives no warning. Going by size alone would lose the lines.
-- **Should "Start again from" ask first?** Here it replaces the only saved poster at once. Undo
-  brings that back, but not after a reload, or after a change in another tab.
-
 ## Using it
 
 - **Brush** paints a stroke, **Shape** fills an outline, and **Eraser** takes paint away. The shapes
   that a mark touches are packed afresh. Bubbles elsewhere don't move, though small ones may go to
   share the budget.
 - **Pop** bursts a bubble, and refills its space in another way, with bubbles at least a cell wide.
-  One that's under 1.3 cells wide has no room for that, so it stays, and the page says why.
+  One that's under 1.3 cells wide has no room for that, so it stays, and the page says why. Pops
+  needn't outlast a mark elsewhere, so popping is best left until the painting is done.
 - **Budget** limits the count, from 50 to 3,000. A fifth of it is held back for pops, which may not
   take bubbles from anywhere else. Once that's spent, a pop leaves one smaller bubble. The next mark
-  frees the fifth again, by dropping small bubbles. Raising the budget only adds bubbles, and
-  lowering it only drops them.
+  frees the fifth again, by dropping small bubbles, refills among them. Raising the budget only adds
+  bubbles, and lowering it only drops them.
+- When the budget is too small for every shape, a thin line can outrank a stroke that's up to four
+  times as wide, which then keeps little but its ends, and older lines turn to dots that don't touch.
+- **A warning** beside the coverage says that the budget is too small, just when the count is at
+  least four fifths of it and the coverage that's shown is under 80%. It advises raising the budget,
+  unless that's 3,000 already. It goes by the whole sheet, so a starved thin line among broad shapes
+  may not set it off. It's never in a saved file.
 - **Detail** sets how closely bubbles follow borders and corners, and how small they get. Changing
   it packs the whole sheet afresh.
+- **Start again from** asks first if the sheet has paint on it and holds your own work, and otherwise
+  acts at once. Your own work is a mark or a pop, made since you last started again or first came,
+  and not undone. A mark that changed no paint, a refused pop, and a change of budget, detail or
+  colors don't count. Whether a poster holds your work goes with it, through Undo, Redo, a reload
+  and another tab, and one that was stored before the page kept track counts as your work.
+- While it asks, nothing on the page behind changes the poster. "Keep it" and Escape change nothing,
+  and "Replace" is one step of Undo.
 - There are eight paints, and no two can be the same. Any of them can be changed, as can the paper,
   which may match a paint and so hide its bubbles.
 - **Save SVG** writes a file with nothing in it but circles. **Save PNG** is 3,200 pixels square.
