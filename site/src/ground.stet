@@ -42,6 +42,12 @@ pub fn Ground.has_center_of(self, circle: Circle) -> Bool {
 
 pub fn Ground.painted_cells(self) -> Size { @cells.count(cell => cell != bare) }
 
+pub fn Ground.has_paint(self) -> Bool {
+  claim result == (@painted_cells() > 0)
+
+  @cells.any(cell => cell != bare)
+}
+
 // The ink on the square tick whose top left corner is at this point.
 spec fn ink_at(ground: Ground, x: Int, y: Int) -> Int {
   if 0 <= x < sheet_ticks and 0 <= y < sheet_ticks {

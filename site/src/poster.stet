@@ -15,7 +15,8 @@ pub const least_budget = 50
 pub const most_budget = 3000
 pub type Budget = Int where least_budget <= it <= most_budget
 
-pub data Poster { foam: Foam, detail: Detail, paints: Paints }
+// A mark or a pop makes a poster its maker's own work, until there's no paint left to lose.
+pub data Poster { foam: Foam, detail: Detail, paints: Paints, holds_own_work: Bool }
 
 spec fn has_settings_of(a: Poster, b: Poster) -> Bool {
   a.foam.budget == b.foam.budget and a.detail == b.detail and a.paints == b.paints
@@ -23,11 +24,12 @@ spec fn has_settings_of(a: Poster, b: Poster) -> Bool {
 
 pub fn Poster.new(marks: [Mark], budget: Budget, detail: Detail, take paints: Paints) -> Poster {
   claim result.foam.budget == budget and result.detail == detail and result.paints == paints
+  claim not result.holds_own_work
 
   var ground = Ground()
   for mark in marks { mark.apply_to(edit ground) }
   foam = filled(Frozen.of(ground), budget, detail)
-  Poster { foam, detail, paints }
+  Poster { foam, detail, paints, holds_own_work: false }
 }
 
 // Refills the shapes that the mark touches. This is none if the mark changes no paint.
@@ -36,10 +38,13 @@ pub fn Poster.with_mark(self, mark: Mark) -> Poster? {
     has_settings_of(after, self) and spares_untouched(@foam, after.foam)
   }
 
+  claim if result is some(after) { after.holds_own_work == after.foam.ground.has_paint() }
+
   var ground = copy @foam.ground.value
   mark.apply_to(edit ground)
   if ground == @foam.ground.value { return none }
-  Poster { ..self, foam: repainted(@foam, Frozen.of(ground), @detail) }
+  foam = repainted(@foam, Frozen.of(ground), @detail)
+  Poster { ..self, foam, holds_own_work: foam.ground.has_paint() }
 }
 
 pub fn Poster.with_budget(self, budget: Budget) -> Poster {
@@ -47,6 +52,7 @@ pub fn Poster.with_budget(self, budget: Budget) -> Poster {
   spec has = result.foam.bubbles
   claim result.foam.budget == budget and result.foam.ground == @foam.ground
   claim result.detail == @detail and result.paints == @paints
+  claim result.holds_own_work == @holds_own_work
 
   // Raising it only adds bubbles, even where pops have dipped into the reserve.
   claim if budget >= @foam.budget { has.size >= had.size and has[..had.size] == had }
@@ -73,6 +79,7 @@ pub fn Poster.with_budget(self, budget: Budget) -> Poster {
 
 pub fn Poster.with_detail(self, detail: Detail) -> Poster {
   claim has_settings_of(result, Poster { ..self, detail }) and result.foam.ground == @foam.ground
+  claim result.holds_own_work == @holds_own_work
 
   foam = filled(@foam.ground, @foam.budget, detail)
   Poster { ..self, detail, foam }
@@ -110,7 +117,7 @@ pub fn Poster.with_pop(self, index: Size, seed: Int) -> Poster? {
   }
 
   claim if result is some(after) {
-    has_settings_of(after, self) and after.foam.ground == @foam.ground
+    has_settings_of(after, self) and after.foam.ground == @foam.ground and after.holds_own_work
   }
 
   if @foam.bubbles[index].circle.radius < least_popped_radius { return none }
@@ -120,7 +127,7 @@ pub fn Poster.with_pop(self, index: Size, seed: Int) -> Poster? {
   // A larger bubble earns a larger refill, but no pop takes over half of what's spare.
   count = 1 + min(3 + popped.radius / cell_ticks / 3, @foam.spare().ceil_div(2))
   foam.pop(index, refill(@foam.ground, @detail, others, popped, count, seed))
-  Poster { ..self, foam }
+  Poster { ..self, foam, holds_own_work: true }
 }
 
 // Whether the gaps ran out before the budget did.

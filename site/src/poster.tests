@@ -242,6 +242,27 @@ test "a point finds the bubble that it's in, or one that's very near" {
   expect found == [some(0), some(0), none, some(1)]
 }
 
+test "a mark or a pop makes a poster own work, and no setting makes or unmakes that" {
+  example = poster_of([stroke(1, 200, [(300, 300)])], 100)
+  expect not example.holds_own_work
+  expect not example.with_budget(each(50, 200)).with_detail(:loose).holds_own_work
+  for worked in [
+    example.after(stroke(2, 20, [(600, 600)])),
+    example.after(stroke(bare, 20, [(300, 300)])),
+    example.after_pop(0, 1),
+  ] {
+    expect worked.holds_own_work
+    expect worked.with_budget(50).with_budget(200).with_detail(:loose).holds_own_work
+  }
+}
+
+test "own work lasts while one cell has paint, even with no bubble on it" {
+  dabs = poster_of([], 100).after(stroke(1, 20, [(400, 400)])).after(stroke(1, 2, [(0, 0)]))
+  speck = dabs.after(stroke(bare, 100, [(400, 400)]))
+  expect speck.foam.ground.painted_cells() == 1 and speck.foam.bubbles.is_empty()
+  expect speck.holds_own_work and not speck.after(stroke(bare, 10, [(0, 0)])).holds_own_work
+}
+
 // Marks lie on a coarse grid, which runs past the sheet, so that they often cross and meet its
 // edge.
 type Spot = Int where -1 <= it <= 9

@@ -15,6 +15,9 @@ pub data Stored {
   detail: Detail,
   paper: Color,
   pots: List<Color>,
+
+  // A poster that was stored before this was kept track of may be anyone's work.
+  holds_own_work: Bool = true,
 }
 
 pub Stored is Json
@@ -27,13 +30,23 @@ pub fn stored_form(poster: Poster) -> Stored {
     detail: poster.detail,
     paper: poster.paints.paper,
     pots: poster.paints.pots,
+    holds_own_work: poster.holds_own_work,
   }
 }
 
 // What's stored may have been tampered with, so each circle has to pass the rules again.
 pub fn Stored.to_poster(self) -> Poster? {
+  claim if result is some(poster) {
+    poster.holds_own_work == (@holds_own_work and poster.foam.ground.has_paint())
+  }
+
   paints = try Paints.of(@paper, @pots)
   var foam = Foam(Frozen.of(ground_of(@paint)), @budget)
   for circle in @circles { foam.add(circle) }
-  Poster { foam, detail: @detail, paints }
+  Poster {
+    foam,
+    detail: @detail,
+    paints,
+    holds_own_work: @holds_own_work and foam.ground.has_paint(),
+  }
 }

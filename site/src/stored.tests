@@ -27,3 +27,30 @@ test "stored circles that break the rules are left out" {
   restored = Stored { ..stored_form(poster), circles: circles.list() }.to_poster()
   expect restored?.foam.circles() == some([circle_at(300, 300, 50)])
 }
+
+test "a poster comes back from storage as own work just if it went in as that" {
+  example = Poster([stroke(1, 200, [(300, 300)])], 50, :crisp, Scheme.orchard.paints())
+  holds_own_work = each(false, true)
+  text = json.encode(stored_form(Poster { ..example, holds_own_work }))
+  expect json.decode<Stored>(text).to_poster()?.holds_own_work == some(holds_own_work)
+}
+
+// The page wrote this for a small dab, before it kept track of own work.
+const old_dab = concat([
+  `{"paint":[{"row":395,"left":398,"right":402,"pot":2},{"row":396,"left":396,"right":404,"pot":2},`,
+  `{"row":397,"left":396,"right":404,"pot":2},{"row":398,"left":395,"right":405,"pot":2},`,
+  `{"row":399,"left":395,"right":405,"pot":2},{"row":400,"left":395,"right":405,"pot":2},`,
+  `{"row":401,"left":395,"right":405,"pot":2},{"row":402,"left":396,"right":404,"pot":2},`,
+  `{"row":403,"left":396,"right":404,"pot":2},{"row":404,"left":398,"right":402,"pot":2}],`,
+  `"circles":[{"x":40000,"y":40000,"radius":443}],"budget":1000,"detail":"balanced",`,
+  `"paper":"#14172e","pots":["#fff3d6","#ffc93c","#ff8a3d","#f2473f","#ff7eb6","#2fc99a",`,
+  `"#3a9bff","#8a6cf5"]}`,
+])
+
+test "a poster from before own work was tracked opens, and counts as that unless it's blank" {
+  stored = json.decode<Stored>(old_dab.utf8_lossy())
+  poster = stored.to_poster() else panic("it opens")
+  expect poster.foam.circles() == [Circle { x: 40000, y: 40000, radius: 443 }]
+  expect poster.holds_own_work
+  expect Stored { ..stored, paint: [], circles: [] }.to_poster()?.holds_own_work == some(false)
+}
