@@ -1,4 +1,5 @@
 import icons { Icon }
+import widgets/dialog
 import widgets/toasts
 import widgets/tooltips
 import ./commands
@@ -24,6 +25,7 @@ view Page() {
     <Toolbox/>
     <Settings/>
     if commands.shows_help { <Help on.close={commands.show_help(false)}/> }
+    <dialog.ConfirmDialog/>
     <toasts.ToastList/>
     <tooltips.Tooltips/>
   </div>

@@ -33,11 +33,15 @@ pub fn count_colored(tab: BrowserTab, color: Str) -> Int {
   tab.count(css(".bubbles circle[fill^='{color}']"))
 }
 
-// Saves an SVG, and gives its line for each circle.
-pub fn saved_circles(tab: BrowserTab) -> List<Text> {
+pub fn saved_svg(tab: BrowserTab) -> Text {
   tab.click("Save SVG")
   file = tab.downloads().last() else panic("a file is saved")
-  file.text().lines().filter(line => line.contains("<circle")).map(line => Text(line))
+  file.text()
+}
+
+// Saves an SVG, and gives its line for each circle.
+pub fn saved_circles(tab: BrowserTab) -> List<Text> {
+  saved_svg(tab).lines().filter(line => line.contains("<circle")).map(line => Text(line))
 }
 
 pub data Drawn { x: F64, y: F64, radius: F64, color: Text }

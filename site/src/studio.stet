@@ -1,6 +1,7 @@
 // The poster that's being made, with its history and its copy in the browser's storage.
 import storage
 import extra/undo
+import widgets/dialog
 import ./detail { Detail }
 import ./examples { Example }
 import ./foam { Bubble }
@@ -88,8 +89,28 @@ pub fn set_detail(detail: Detail) {
 
 pub fn set_paints(take paints: Paints) { change_to(Poster { ..@current, paints }) }
 
-// Puts another picture on the sheet, and keeps the settings.
-pub fn start_from(marks: [Mark]) {
+// Puts another picture on the sheet, and keeps the settings. Own work goes only with a yes.
+pub action start_from(marks: List<Mark>) {
+  skip if running
+
+  // A tab that was asleep may not have heard of another's work.
+  @slot.read_again()
+  if @current.holds_own_work {
+    is_agreed = await dialog.confirm(
+      "Replace your poster?",
+      detail: "Undo can bring it back, but only until you leave this page.",
+      accept: "Replace",
+      decline: "Keep it",
+      is_destructive: true,
+    )
+
+    if not is_agreed { return }
+  }
+
+  replace_with(marks)
+}
+
+fn replace_with(marks: [Mark]) {
   change_to(Poster(marks, @current.foam.budget, @current.detail, @current.paints))
   show_wet(marks)
 }

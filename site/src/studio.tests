@@ -1,5 +1,5 @@
-import test_tabs { open_tab }
-import ./page_helpers { blank_tab, bubble_count, drawn, hold_along }
+import test_tabs { BrowserTab, css, open_tab }
+import ./page_helpers { blank_tab, bubble_count, drag_along, drawn, hold_along, saved_svg }
 
 with test_tabs
 
@@ -61,4 +61,183 @@ test "the page goes on working when the browser's storage is full" {
   tab.set_storage_full(true)
   tab.type("Budget", "100")
   expect bubble_count(tab) == 80
+}
+
+fn is_asking(tab: BrowserTab) -> Bool { tab.is_visible("Replace your poster?") }
+
+// Leaves a dab in the middle of the sheet, or pops what's there.
+fn press_sheet(tab: BrowserTab) {
+  tab.press_in(css(".sheet"), "space")
+  if tab.count(css(".overlay .stroke")) > 0 { tab.press("space") }
+}
+
+fn dabbed_tab() -> BrowserTab {
+  tab = blank_tab()
+  press_sheet(tab)
+  tab
+}
+
+test "the examples can be flipped through unasked, whatever the settings, and after a reload" {
+  tab = open_tab("/")
+  tab.click("Sunset sail")
+  tab.type("Budget", "500")
+  tab.click("Crisp")
+  tab.click("Orchard")
+  tab.reload()
+  tab.click("Lettering")
+  expect not is_asking(tab)
+  tab.click("Blank sheet")
+  expect not is_asking(tab) and tab.is_visible("Nothing is painted yet.")
+}
+
+test "each button asks before it replaces own work, and the focus is on keeping it" {
+  tab = dabbed_tab()
+  for button in ["Blank sheet", "Reef fish", "Sunset sail", "Lettering"] {
+    tab.click(button)
+    expect is_asking(tab) and bubble_count(tab) == 1
+    expect tab.is_visible("Undo can bring it back, but only until you leave this page.")
+    expect tab.texts(css("dialog button")) == ["Keep it", "Replace"] and tab.is_focused("Keep it")
+    tab.press("enter")
+    expect not is_asking(tab) and bubble_count(tab) == 1 and tab.is_focused(button)
+  }
+}
+
+test "a stroke is still own work after a reload, and Escape keeps it byte for byte" {
+  tab = blank_tab()
+  tab.type("Brush size", "60")
+  drag_along(tab, [(60, 100), (740, 100)])
+  before = saved_svg(tab)
+  tab.reload()
+  tab.click("Sunset sail")
+  expect is_asking(tab)
+  tab.press("escape")
+  expect not is_asking(tab) and saved_svg(tab) == before and tab.is_disabled("Undo")
+  tab.reload()
+  expect saved_svg(tab) == before
+}
+
+test "replacing is one step, keeping is none, and own work follows Undo and Redo" {
+  set_time_limit(2m)
+  tab = open_tab("/")
+  tab.click("Lettering")
+  lettering = saved_svg(tab)
+  tab.click("Undo")
+  tab.click("Pop")
+  largest = drawn(tab, 1)
+  drag_along(tab, [(largest.x.to_int_clamped(), largest.y.to_int_clamped())])
+  popped = saved_svg(tab)
+
+  tab.click("Lettering")
+  tab.click("Replace")
+  expect saved_svg(tab) == lettering
+  tab.click("Undo")
+  expect saved_svg(tab) == popped
+  tab.click("Lettering")
+  tab.click("Keep it")
+  expect saved_svg(tab) == popped and tab.is_enabled("Redo")
+
+  tab.click("Undo")
+  tab.click("Redo")
+  tab.click("Lettering")
+  tab.click("Keep it")
+  tab.click("Undo")
+  tab.click("Lettering")
+  expect not is_asking(tab) and saved_svg(tab) == lettering
+}
+
+test "own work outlasts every setting, and what replaces it keeps them and isn't own work" {
+  tab = dabbed_tab()
+  tab.type("Budget", "100")
+  tab.click("Loose")
+  tab.click("Orchard")
+  tab.click("Reef fish")
+  tab.click("Replace")
+  expect bubble_count(tab) == 80 and drawn(tab, 1).color == "#c2553d"
+  expect tab.attribute("Loose", "aria-pressed") == "true"
+  tab.click("Blank sheet")
+  expect not is_asking(tab) and bubble_count(tab) == 0
+}
+
+test "a sheet whose paint has all been erased is replaced unasked" {
+  tab = blank_tab()
+  tab.type("Brush size", "20")
+  press_sheet(tab)
+  tab.click("Eraser")
+  tab.type("Brush size", "100")
+  press_sheet(tab)
+
+  // It's blank already, so this isn't a step.
+  tab.click("Blank sheet")
+  tab.click("Undo")
+  expect bubble_count(tab) == 1
+  tab.click("Redo")
+  tab.click("Reef fish")
+  expect not is_asking(tab) and bubble_count(tab) == 800
+}
+
+test "a mark that changes no paint, and a pop that misses, aren't own work" {
+  tab = open_tab("/")
+  for tool in ["Eraser", "Shape", "Pop"] {
+    tab.click(tool)
+    drag_along(tab, [(700, 60)])
+  }
+
+  tab.click("Blank sheet")
+  expect not is_asking(tab) and bubble_count(tab) == 0
+}
+
+test "an example that was stored before own work was tracked opens as it was, and asks" {
+  tab = open_tab("/")
+  tab.click("Sunset sail")
+  (before, text) = (saved_svg(tab), tab.stored(:local, "poster") else panic("it's stored"))
+  old_text = text.replace(`,"holds_own_work":false`, "")
+  expect not old_text.contains("holds_own_work")
+  tab.store(:local, "poster", old_text)
+  tab.reload()
+  expect saved_svg(tab) == before
+  tab.click("Blank sheet")
+  expect is_asking(tab)
+}
+
+test "own work goes to another tab, and so does its replacement" {
+  (first, second) = (blank_tab(), open_tab("/"))
+  press_sheet(first)
+  second.click("Lettering")
+  expect is_asking(second) and bubble_count(first) == 1
+  second.click("Replace")
+  first.click("Blank sheet")
+  expect not is_asking(first) and bubble_count(second) == 0
+}
+
+test "the question stays while another tab paints, and neither answer loses that paint" {
+  (first, second) = (dabbed_tab(), open_tab("/"))
+  first.click("Blank sheet")
+  second.click("Pop")
+  press_sheet(second)
+  popped = saved_svg(second)
+  if each(false, true) {
+    first.click("Replace")
+    expect bubble_count(second) == 0
+    first.click("Undo")
+  } else {
+    first.click("Keep it")
+  }
+
+  expect bubble_count(first) > 1 and saved_svg(first) == popped and saved_svg(second) == popped
+}
+
+test "a tab that missed another's work still asks before it replaces that" {
+  work = dabbed_tab().stored(:local, "poster")
+  tab = open_tab("/", browser: "asleep")
+  tab.store(:local, "poster", work, is_heard: false)
+  tab.click("Blank sheet")
+  expect is_asking(tab) and tab.stored(:local, "poster") == work
+}
+
+test "own work that couldn't be stored is asked about too" {
+  tab = blank_tab()
+  tab.set_storage_full(true)
+  press_sheet(tab)
+  tab.click("Lettering")
+  expect is_asking(tab) and bubble_count(tab) == 1
 }
