@@ -43,7 +43,14 @@ fn first_poster() -> Poster {
   Poster(Example.fish.marks(), first_budget, :balanced, Scheme.midnight.paints())
 }
 
+// The question blocks the page, but not a drag or a color picker that was already under way.
+pub live awaits_answer = start_from.running
+
 fn change_to(take next: Poster) {
+  if not @awaits_answer { take_step(next) }
+}
+
+fn take_step(take next: Poster) {
   if next == @current { return }
   @history.record(@current)
   @current = next
@@ -66,6 +73,7 @@ fn show_wet(take marks: List<Mark>) {
 
 // Says whether the mark changed any paint.
 pub fn paint(mark: Mark) -> Bool {
+  if @awaits_answer { return false }
   change_to(@current.with_mark(mark) else return false)
   show_wet([mark])
   true
@@ -111,18 +119,18 @@ pub action start_from(marks: List<Mark>) {
 }
 
 fn replace_with(marks: [Mark]) {
-  change_to(Poster(marks, @current.foam.budget, @current.detail, @current.paints))
+  take_step(Poster(marks, @current.foam.budget, @current.detail, @current.paints))
   show_wet(marks)
 }
 
 pub fn step_back() {
-  if not @history.undo(edit @current) { return }
+  if @awaits_answer or not @history.undo(edit @current) { return }
   show_wet([])
   store()
 }
 
 pub fn step_forward() {
-  if not @history.redo(edit @current) { return }
+  if @awaits_answer or not @history.redo(edit @current) { return }
   show_wet([])
   store()
 }

@@ -241,3 +241,58 @@ test "own work that couldn't be stored is asked about too" {
   tab.click("Lettering")
   expect is_asking(tab) and bubble_count(tab) == 1
 }
+
+test "while the page asks, no key or click behind it changes the poster" {
+  set_time_limit(2m)
+  tab = dabbed_tab()
+  tab.click("Orchard")
+  tab.click("Undo")
+  before = tab.stored(:local, "poster")
+  tab.click("Lettering")
+
+  // A click beside the question lands on the sheet, or on Undo, and may take the focus from it.
+  question = tab.bounding_box(css("dialog"))
+  behind = [tab.bounding_box(css(".sheet")), tab.bounding_box(css("[aria-label=Undo]"))]
+  for box in behind {
+    for key in ["ctrl+z", "ctrl+shift+z", "p", "up"] {
+      tab.press(key)
+      expect tab.stored(:local, "poster") == before
+    }
+
+    tab.point_at(css("dialog"), box.x + 10.0 - question.x, box.y + 10.0 - question.y)
+    tab.pointer_down()
+    tab.pointer_up()
+  }
+
+  for key in ["ctrl+z", "space", "space"] { tab.press(key) }
+  expect is_asking(tab) and tab.stored(:local, "poster") == before
+  tab.press("escape")
+  expect not is_asking(tab) and tab.is_enabled("Undo") and tab.is_enabled("Redo")
+}
+
+test "a drag that's under way when the page asks changes nothing, and the next stroke works" {
+  set_time_limit(2m)
+  (target, is_finger) = (each(css(".sheet"), "Budget"), each(false, true))
+  tab = dabbed_tab()
+  (before, dab) = (tab.stored(:local, "poster"), tab.attribute(css(".wet .stroke"), "d"))
+  if is_finger {
+    // A finger's drag doesn't give its target the focus, so losing that can't be what ends it.
+    tab.focus("Help")
+    tab.finger_down(target, 70.0, 8.0)
+    tab.finger_move(target, 150.0, 8.0)
+  } else {
+    tab.point_at(target, 70.0, 8.0)
+    tab.pointer_down()
+    tab.point_at(target, 150.0, 8.0)
+  }
+
+  // This is a click that moves neither the focus nor the pointer, as another finger's may be.
+  tab.fire_event("Lettering", "click")
+  if is_finger { tab.finger_up() } else { tab.pointer_up() }
+  expect is_asking(tab) and tab.stored(:local, "poster") == before
+  tab.click("Keep it")
+  expect tab.stored(:local, "poster") == before and tab.value("Budget") == "1000"
+  expect tab.count(css(".overlay .stroke")) == 0 and tab.attribute(css(".wet .stroke"), "d") == dab
+  drag_along(tab, [(100, 700)])
+  expect bubble_count(tab) == 2
+}
