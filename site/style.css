@@ -10,6 +10,7 @@
   --line: light-dark(#ddd5c5, #2d3047);
   --strong: light-dark(#1d2040, #f4f0e6);
   --quiet: light-dark(#625e6e, #a3a5bb);
+  --caution: light-dark(#ffe29a, #5c4310);
 }
 
 html, body { margin: 0; background: var(--desk) }
@@ -117,6 +118,10 @@ h1 { margin: 0 auto 0 0; font-size: 1.35rem; font-weight: 800; letter-spacing: -
 .settings section, .toolbox section { display: grid; gap: 0.5rem }
 .settings p { margin: 0; font-size: 0.8125rem; line-height: 1.35; color: var(--quiet) }
 .settings .count b { font-size: 2.25rem; line-height: 1; letter-spacing: -0.03em; color: var(--strong) }
+.room { display: grid; font-size: 0.8125rem; line-height: 1.35 }
+.room::before { content: attr(data-for); visibility: hidden }
+.room::before, .too-small { grid-area: 1 / 1 }
+.settings .too-small { border-radius: 2px; box-shadow: 0 0 0 0.4rem var(--caution); background: var(--caution); color: var(--strong) }
 .settings .segmented { display: flex; width: 100% }
 .settings .segmented button { flex: 1; padding-inline: 0.4rem }
 h2 { margin: 0; font: 500 0.875rem var(--font-sans) }

@@ -15,6 +15,9 @@ pub const least_budget = 50
 pub const most_budget = 3000
 pub type Budget = Int where least_budget <= it <= most_budget
 
+// This is a percentage of the paint.
+const least_good_coverage = 80
+
 // A mark or a pop makes a poster its maker's own work, until there's no paint left to lose.
 pub data Poster { foam: Foam, detail: Detail, paints: Paints, holds_own_work: Bool }
 
@@ -146,4 +149,19 @@ pub fn Poster.percent_covered(self) -> Int? {
   painted = @foam.ground.painted_cells()
   area = pi * @foam.bubbles.sum(bubble => in_cells(bubble.circle.radius).powi(2))
   if painted == 0 { none } else { (100.0 * area / F64(painted)).floor().to_int_clamped(0, 100) }
+}
+
+// Whether it's the budget that leaves so much of the paint uncovered.
+pub fn Poster.is_short_of_budget(self) -> Bool {
+  claim result
+    == (5 * @foam.bubbles.size >= 4 * @foam.budget
+      and @percent_covered() is some(percent)
+      and percent < 80)
+
+  // The budget is never blamed when it's the gaps that ran out.
+  claim not (result and @is_out_of_gaps())
+
+  @foam.bubbles.size >= first_fill(@foam.budget)
+    and @percent_covered() is some(percent)
+    and percent < least_good_coverage
 }

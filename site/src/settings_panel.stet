@@ -39,6 +39,9 @@ pub view Settings() {
   </aside>
 }
 
+const raise_warning = "The budget is too small for this much paint. Raise it to fill more."
+const largest_warning = "Even the largest budget is too small for this much paint."
+
 view Tally() {
   live count = studio.current.foam.bubbles.size
 
@@ -52,6 +55,19 @@ view Tally() {
         none => "Nothing is painted yet."
       }
     </p>
+
+    // Room is kept for the longer warning, so that the controls below stay still.
+    <div class="room" data-for={raise_warning}>
+      if studio.current.is_short_of_budget() {
+        <p class="too-small">
+          if studio.current.foam.budget == most_budget {
+            {largest_warning}
+          } else {
+            {raise_warning}
+          }
+        </p>
+      }
+    </div>
   </section>
 }
 

@@ -1,7 +1,7 @@
 import json
-import test_tabs { BrowserTab, css, open_blank_tab }
+import test_tabs { BrowserTab, css, open_blank_tab, open_tab, role }
 import ./helpers { box, circle_at }
-import ./page_helpers { bubble_count }
+import ./page_helpers { blank_tab, bubble_count, drag_along, saved_svg }
 import ./paints { Scheme }
 import ./poster { Budget }
 import ./runs { runs_of }
@@ -95,4 +95,65 @@ test "the page advises raising a spent budget just when its slider can go higher
   tab = spent_tab(budget)
   expect bubble_count(tab) == budget and tab.has_text(css(".spare"), "It's all spent")
   expect tab.has_text(css(".spare"), "Raise it") == (tab.attribute("Budget", "max") != "{budget}")
+}
+
+const raise_it = "The budget is too small for this much paint. Raise it to fill more."
+
+// All that a screen reader is told when the poster changes.
+fn announced(tab: BrowserTab) -> Text { tab.texts(css(".settings [role=status]")).join("") }
+
+test "the warning follows the poster through the budget, a reload, Undo and another tab" {
+  (tab, other) = (open_tab("/"), open_tab("/"))
+  (fed, starved) = (
+    "800 bubbles 93% of the paint is covered.",
+    "80 bubbles 76% of the paint is covered. {raise_it}",
+  )
+  expect announced(tab) == fed
+  tab.type("Budget", "100")
+  expect announced(tab) == starved and announced(other) == starved
+  expect tab.is_visible("20 to spare, for refilling the bubbles that you pop.")
+  expect not saved_svg(tab).contains("budget")
+  tab.reload()
+  expect announced(tab) == starved
+  tab.type("Budget", "1000")
+  expect not tab.is_visible(raise_it) and not other.is_visible(raise_it)
+  tab.click("Undo")
+  expect announced(tab) == starved
+}
+
+// Brushes back and forth at the thinnest size, 25 cells further down at each turn.
+fn zigzag(tab: BrowserTab, left: Int, right: Int, top: Int, points: Int) {
+  tab.type("Brush size", "10")
+  drag_along(
+    tab,
+    List.filled_by(points, i => (if i % 2 == 0 { left } else { right }, top + 25 * i)),
+  )
+}
+
+// The sheet is then 800 pixels wide, so the pointer lands on exact cells.
+fn large_blank_tab() -> BrowserTab {
+  tab = blank_tab()
+  tab.resize(1600, 920)
+  tab
+}
+
+test "a starved zigzag sets off the warning, but not once it's the gaps that run out" {
+  set_time_limit(3m)
+  tab = large_blank_tab()
+  expect announced(tab) == "0 bubbles Nothing is painted yet."
+  zigzag(tab, 60, 740, 250, 20)
+  expect announced(tab) == "800 bubbles 61% of the paint is covered. {raise_it}"
+  tab.type("Budget", "3000")
+  expect bubble_count(tab) < 2400 and announced(tab).ends_with(" 77% of the paint is covered.")
+}
+
+test "at the largest budget, the warning doesn't say to raise it" {
+  set_time_limit(3m)
+  tab = large_blank_tab()
+  tab.type("Budget", "3000")
+  zigzag(tab, 20, 780, 20, 31)
+  expect announced(tab)
+    == "2,400 bubbles 74% of the paint is covered. Even the largest budget is too small for this much paint."
+  tab.type("Budget", "2950")
+  expect announced(tab).ends_with(raise_it)
 }
