@@ -121,7 +121,9 @@ h1 { margin: 0 auto 0 0; font-size: 1.35rem; font-weight: 800; letter-spacing: -
 .room { display: grid; font-size: 0.8125rem; line-height: 1.35 }
 .room::before { content: attr(data-for); visibility: hidden }
 .room::before, .too-small { grid-area: 1 / 1 }
-.settings .too-small { border-radius: 2px; box-shadow: 0 0 0 0.4rem var(--caution); background: var(--caution); color: var(--strong) }
+.coverage { display: grid; gap: 0.2rem; margin: 0 -0.5rem -0.5rem; padding: 0.35rem 0.5rem; border-radius: var(--radius) }
+.coverage.short { background: var(--caution) }
+.coverage.short p { color: var(--strong) }
 .settings .segmented { display: flex; width: 100% }
 .settings .segmented button { flex: 1; padding-inline: 0.4rem }
 h2 { margin: 0; font: 500 0.875rem var(--font-sans) }
@@ -146,6 +148,20 @@ h2 { margin: 0; font: 500 0.875rem var(--font-sans) }
   .hint { margin-bottom: 0.7rem }
   .tools { grid-template-columns: repeat(4, 1fr) }
   .pots { grid-template-columns: repeat(8, 1fr); gap: 0.5rem }
+
+  /* The coverage is often below the window here, so with a warning it waits at the window's foot.
+     A sticky box can't leave its parent, which therefore reaches up, unseen, past the sheet. */
+  .tally { --reach: 100rem; margin-top: calc(-1 * var(--reach)); pointer-events: none }
+  .settings .tally { display: block }
+  .tally::before { content: ""; display: block; height: var(--reach) }
+  .tally .coverage { margin-top: 0.5rem }
+  .coverage.short { position: sticky; bottom: 0.5rem; box-shadow: 0 2px 10px rgb(20 16 40 / 0.35) }
+  html { scroll-padding-bottom: 5.5rem }
+}
+
+/* A press goes through the warning to the sheet, but not to a tool that it hides. */
+@media (max-width: 36rem) and (orientation: portrait) {
+  .coverage { pointer-events: auto }
 }
 
 @media (max-width: 36rem) {

@@ -39,16 +39,29 @@ pub view Settings() {
   </aside>
 }
 
-const raise_warning = "The budget is too small for this much paint. Raise it to fill more."
-const largest_warning = "Even the largest budget is too small for this much paint."
-
 view Tally() {
   live count = studio.current.foam.bubbles.size
 
-  <section role="status">
+  <section class="tally" role="status">
     <p class="count">
       <b>{@count.with_commas()}</b> if @count == 1 { " bubble" } else { " bubbles" }
     </p>
+    <Coverage/>
+  </section>
+}
+
+const raise_warning = "The budget is too small for this much paint. Raise it to fill more."
+const largest_warning = "Even the largest budget is too small for this much paint."
+
+view Coverage() {
+  live is_short = studio.current.is_short_of_budget()
+  live warning = if studio.current.foam.budget == most_budget {
+    largest_warning
+  } else {
+    raise_warning
+  }
+
+  <div class="coverage" class.short={@is_short}>
     <p class="covered">
       match studio.current.percent_covered() {
         some(percent) => "{percent}% of the paint is covered."
@@ -58,17 +71,9 @@ view Tally() {
 
     // Room is kept for the longer warning, so that the controls below stay still.
     <div class="room" data-for={raise_warning}>
-      if studio.current.is_short_of_budget() {
-        <p class="too-small">
-          if studio.current.foam.budget == most_budget {
-            {largest_warning}
-          } else {
-            {raise_warning}
-          }
-        </p>
-      }
+      if @is_short { <p class="too-small">{@warning}</p> }
     </div>
-  </section>
+  </div>
 }
 
 // Refilling takes a moment, so it waits until the slider is let go. Its number keeps up meanwhile.

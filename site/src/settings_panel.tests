@@ -157,3 +157,41 @@ test "at the largest budget, the warning doesn't say to raise it" {
   tab.type("Budget", "2950")
   expect announced(tab).ends_with(raise_it)
 }
+
+// Phones either way up, a tablet and a laptop.
+const windows = [(340, 600), (390, 664), (844, 390), (768, 1024), (1280, 800)]
+
+test "the warning is in sight from the sheet and from the slider, and moves nothing" {
+  set_time_limit(3m)
+  (width, height) = each(windows)
+  tab = open_blank_tab()
+  tab.add_touch_screen()
+  tab.resize(width, height)
+  tab.visit("/")
+  before = tab.bounding_boxes(css(".sheet, .toolbox, [aria-label=Budget]"))
+
+  // Another tab makes the change, so that this one isn't scrolled.
+  open_tab("/").type("Budget", "100")
+  expect tab.bounding_boxes(css(".sheet, .toolbox, [aria-label=Budget]")) == before
+  for target in [css(".sheet"), "Budget"] {
+    tab.focus(target)
+    (coverage, warning) = (tab.bounding_box(css(".covered")), tab.bounding_box(css(".too-small")))
+    expect 0.0 <= coverage.y and warning.y + warning.height <= F64(height)
+    expect (warning.y - coverage.y - coverage.height).is_near(0.0, 8.0)
+    expect not warning.overlaps(tab.bounding_box("Budget"))
+    if height > width { expect not warning.overlaps(tab.bounding_box(css(".sheet"))) }
+  }
+
+  expect not tab.overflows_horizontally(css("html"))
+}
+
+test "a stroke can begin under the warning, where a short window puts that over the sheet" {
+  tab = open_blank_tab()
+  tab.resize(844, 390)
+  tab.visit("/")
+  open_tab("/").type("Budget", "100")
+  (sheet, warning) = (tab.bounding_box(css(".sheet")), tab.bounding_box(css(".too-small")))
+  expect warning.overlaps(sheet)
+  tab.finger_down(css(".sheet"), warning.x + 20.0 - sheet.x, warning.y + 10.0 - sheet.y)
+  expect tab.count(css(".overlay .stroke")) == 1
+}
