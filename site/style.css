@@ -126,12 +126,12 @@ h1 { margin: 0 auto 0 0; font-size: 1.35rem; font-weight: 800; letter-spacing: -
 .coverage.short p { color: var(--strong) }
 .settings .segmented { display: flex; width: 100% }
 .settings .segmented button { flex: 1; padding-inline: 0.4rem }
-h2 { margin: 0; font: 500 0.875rem var(--font-sans) }
+.panel h2 { margin: 0; font: 500 0.875rem var(--font-sans) }
 .pictures { display: grid; grid-template-columns: 1fr 1fr; gap: 0.5rem }
 .pictures button { padding-inline: 0.25rem }
 
 .help { max-width: min(32rem, 100vw - 1.5rem) }
-.help h2 { font: 800 1.1rem var(--font-heading) }
+.help h2 { margin: 0; font: 800 1.1rem var(--font-heading) }
 .help p { margin: 0.4rem 0 1rem; color: inherit }
 .help .shortcuts { margin-bottom: 1rem }
 

@@ -296,3 +296,13 @@ test "a drag that's under way when the page asks changes nothing, and the next s
   drag_along(tab, [(100, 700)])
   expect bubble_count(tab) == 2
 }
+
+test "the question's second line is beneath its first, and it fits a small phone" {
+  tab = dabbed_tab()
+  tab.resize(340, 600)
+  tab.click("Lettering")
+  (title, detail) = (tab.bounding_box(css("dialog h2")), tab.bounding_box(css("dialog p")))
+  expect detail.y >= title.y + title.height
+  question = tab.bounding_box(css("dialog"))
+  expect question.x >= 0.0 and question.x + question.width <= 340.0
+}
