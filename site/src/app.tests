@@ -156,6 +156,7 @@ test "the help opens and closes" {
   tab = open_tab("/")
   tab.press("?")
   expect tab.is_visible("How it works")
+  expect tab.has_text(css(".help"), "popping is best left until the painting is done")
   tab.click("Got it")
   expect not tab.is_visible("How it works")
 }

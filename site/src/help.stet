@@ -11,7 +11,9 @@ pub view Help(on.close) {
     </p>
     <p>
       "A fifth of the budget is held back, so that a popped bubble can be refilled without moving "
-      "any other. Painting on a shape packs it afresh, so leave your popping until last."
+      "any other. Painting on a shape packs it afresh, and a mark anywhere frees that fifth again "
+      "by dropping small bubbles, refills among them. So popping is best left until the painting "
+      "is done."
     </p>
     <h2>"Keys"</h2>
     <p>
