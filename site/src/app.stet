@@ -11,6 +11,14 @@ import ./sheet { Sheet }
 import ./studio
 import ./toolbox { Toolbox }
 
+// Own work is replaced only after a yes.
+claim before studio.replace_with(_) {
+  not studio.current.holds_own_work or dialog.confirm returned true
+}
+
+// No control can start again but by way of the action that asks.
+claim never uses studio.replace_with except [studio.start_from]
+
 view Page() {
   <div class="app" on.keydown={commands.press(event)}>
     <header>
