@@ -173,7 +173,10 @@ test "random use neither breaks the page nor goes over the budget" {
   tab = open_tab("/")
   for _ in 0..6 {
     tab.run_random_steps(10)
-    if tab.is_visible("Got it") { tab.click("Got it") }
+    for button in ["Got it", "Keep it"] {
+      if tab.is_visible(button) { tab.click(button) }
+    }
+
     expect bubble_count(tab) <= (tab.value("Budget").to_int() else 0)
   }
 }

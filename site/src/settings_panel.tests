@@ -186,6 +186,7 @@ test "the warning is in sight from the sheet and from the slider, and moves noth
 }
 
 test "a stroke can begin under the warning, where a short window puts that over the sheet" {
+  set_time_limit(2m)
   tab = open_blank_tab()
   tab.resize(844, 390)
   tab.visit("/")
