@@ -21,20 +21,23 @@ It's written in Stet, whose web pages are experimental. It has only been tried i
   frees the fifth again, by dropping small bubbles, refills among them. Raising the budget only adds
   bubbles, and lowering it only drops them.
 - When the budget is too small for every shape, a thin line can outrank a stroke that's up to four
-  times as wide, which then keeps little but its ends, and older lines turn to dots that don't touch.
+  times as wide, which then keeps little but its ends, and older lines turn to dots that don't
+  touch.
 - **A warning** beside the coverage says that the budget is too small, just when the count is at
   least four fifths of it and the coverage that's shown is under 80%. It advises raising the budget,
   unless that's 3,000 already. It goes by the whole sheet, so a starved thin line among broad shapes
-  may not set it off. It's never in a saved file.
+  may not set it off. It's never in a saved file. On a narrow screen, the coverage and its warning
+  wait at the foot of the window until you scroll down to their place.
 - **Detail** sets how closely bubbles follow borders and corners, and how small they get. Changing
   it packs the whole sheet afresh.
-- **Start again from** asks first if the sheet has paint on it and holds your own work, and otherwise
-  acts at once. Your own work is a mark or a pop, made since you last started again or first came,
-  and not undone. A mark that changed no paint, a refused pop, and a change of budget, detail or
-  colors don't count. Whether a poster holds your work goes with it, through Undo, Redo, a reload
-  and another tab, and one that was stored before the page kept track counts as your work.
-- While it asks, nothing on the page behind changes the poster. "Keep it" and Escape change nothing,
-  and "Replace" is one step of Undo.
+- **Start again from** asks first if the sheet has paint on it and holds your own work, and
+  otherwise acts at once. Your own work is a mark or a pop, made since you last started again or
+  first came, and not undone. A mark that changed no paint, a refused pop, and a change of budget,
+  detail or colors don't count. Whether a poster holds your work goes with it, through Undo, Redo, a
+  reload and another tab, and one that was stored before the page kept track counts as your work.
+- While it asks, nothing on the page behind changes the poster, and a drag that ends meanwhile is
+  dropped. "Keep it" and Escape change nothing, and "Replace" is one step of Undo. Another tab can
+  still change the poster, and the answer is then about the changed one.
 - There are eight paints, and no two can be the same. Any of them can be changed, as can the paper,
   which may match a paint and so hide its bubbles.
 - **Save SVG** writes a file with nothing in it but circles. **Save PNG** is 3,200 pixels square.
@@ -72,11 +75,20 @@ decides which are let in. That goes for a poster that's read back from storage t
   takes space from a bubble that the mark disturbed. A shape is a connected patch of one paint, a
   bubble belongs to the one under its center, and a mark touches a shape by changing a cell in it or
   beside it.
+- A pop makes a poster your own work, and so does a mark, unless it leaves no paint. A change of
+  budget or detail doesn't alter that, and a picture to start from isn't your work.
+
+**Proved,** for the question and the warning:
+
+- Starting again replaces a poster that holds your own work only once the question has been answered
+  yes. This rests on Stet's experimental model of a page.
+- The budget is judged too small just when the count is at least four fifths of it and the coverage
+  is under 80%. Working out the coverage, and showing the warning, are only tested.
 
 The proofs don't say which bubbles go to share the budget, or how much of a popped bubble's space is
-refilled. They stop at the `Poster`, and don't cover the controls that change it or the views that
-draw it. Nor do they show that a change finishes without a panic, which would leave the poster as it
-was.
+refilled. Apart from the question, they stop at the `Poster`, and don't cover the controls that
+change it or the views that draw it. Nor do they show that a change finishes without a panic, which
+would leave the poster as it was.
 
 **Checked as it runs:** every circle from the search or from storage is put to the rules above, and
 is left out if it fails. So the search itself isn't proved.
@@ -95,6 +107,9 @@ is left out if it fails. So the search itself isn't proved.
 - That a gesture paints the right cells, and that a click pops the bubble under it.
 - That the page, the SVG and the PNG show the circles that the rules accepted. One PNG is compared
   pixel by pixel, apart from the blended pixels on the rims.
+- That own work goes with a poster through a change of colors, Undo, Redo, a reload and another tab,
+  that the page doesn't ask when there's none, and that "Replace" is the only yes.
+- That asking, keeping and warning change no bubble, and that the warning moves no control.
 - The count and the coverage that are shown, Undo, storage, the keys and touch.
 
 `stet prove --thorough` checks the proofs, and `stet test --thorough --scripts` runs the tests.
