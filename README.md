@@ -30,17 +30,38 @@ It's written in Stet, whose web pages are experimental. It has only been tried i
   wait at the foot of the window until you scroll down to their place.
 - **Detail** sets how closely bubbles follow borders and corners, and how small they get. Changing
   it packs the whole sheet afresh.
-- **Start again from** asks first if the sheet has paint on it and holds your own work, and
-  otherwise acts at once. Your own work is a mark or a pop, made since you last started again or
-  first came, and not undone. A mark that changed no paint, a refused pop, and a change of budget,
-  detail or colors don't count. Whether a poster holds your work goes with it, through Undo, Redo, a
-  reload and another tab, and one that was stored before the page kept track counts as your work.
+- **Print size** is Square (16 × 16 in), A4, A3, A2, Letter, 18 × 24 in or 24 × 36 in, in
+  **Portrait** or **Landscape**, which makes no difference to Square. The paper's short side is 800
+  cells. Its long side has the largest even number of whole cells that fit, centered on it.
+- **Margin** is 0 to 30 whole millimeters, and a faint line shows it. A cell is usable if it's on
+  the sheet and all of it is at least that far from every edge of the paper. Marks, the eraser's
+  too, change only usable cells. A first visit, and a poster from before these settings, have
+  Square, Portrait and no margin.
+- **Changing the size, the orientation or the margin** keeps the design on its cells and centered.
+  Paint on cells that aren't usable is hidden and kept, and the page says so. It gets no bubbles,
+  isn't shown beneath them, doesn't count in the coverage or its warning, and comes back when its
+  cells are usable again. A change that hides and reveals no paint leaves every bubble as it was.
+  Any other acts like one mark that erases what's hidden and paints what's revealed. Each change is
+  one step of Undo, and the margin changes when its slider is let go. The three settings go with the
+  poster through Undo, Redo, a reload and another tab.
+- **Start again from** asks first if the poster has paint, even hidden paint, and holds your own
+  work, and otherwise acts at once. Your own work is a mark or a pop, made since you last started
+  again or first came, and not undone. A mark that changed no paint, a refused pop, and a change of
+  budget, detail, colors, size, orientation or margin don't count. Whether a poster holds your work
+  goes with it, through Undo, Redo, a reload and another tab, and one that was stored before the
+  page kept track counts as your work.
+- Starting again keeps the settings, clears hidden paint, and puts the example on the middle 800 by
+  800 cells. Whatever of the example falls in the margin is hidden and kept, like any other paint.
 - While it asks, nothing on the page behind changes the poster, and a drag that ends meanwhile is
   dropped. "Keep it" and Escape change nothing, and "Replace" is one step of Undo. Another tab can
   still change the poster, and the answer is then about the changed one.
 - There are eight paints, and no two can be the same. Any of them can be changed, as can the paper,
   which may match a paint and so hide its bubbles.
-- **Save SVG** writes a file with nothing in it but circles. **Save PNG** is 3,200 pixels square.
+- Saved files show the whole paper, margin included, but not the margin's line. **Save SVG** writes
+  a file with nothing in it but circles, which gives its size in millimeters. **Save PNG** has 300
+  pixels an inch for A4, A3 and Letter, and 200 for the others, and records that.
+- The sheet has the paper's shape and fits the window. On an upright phone, the four tools are in
+  sight with it.
 - The poster is kept in the browser between visits. Undo goes back 60 steps, within one visit.
 - The keys can paint and pop too, and Shift makes an arrow move by one cell. `?` lists them.
 
