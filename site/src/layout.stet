@@ -1,0 +1,75 @@
+// The paper that a poster is printed on, and which cells lie on it and within its margin.
+import json { Json }
+import ./area { Area, square_cells }
+import ./circle { cell_ticks }
+
+// Paper is measured in tenths of a millimeter, so that whole and half inches are exact.
+const tenths_per_mm = 10
+
+pub table PrintSize | label: Str            | short: Int | long: Int {
+  square            | "Square (16 × 16 in)" | 4064       | 4064
+  a4                | "A4"                  | 2100       | 2970
+  a3                | "A3"                  | 2970       | 4200
+  a2                | "A2"                  | 4200       | 5940
+  letter            | "Letter"              | 2159       | 2794
+  inches_18_by_24   | "18 × 24 in"          | 4572       | 6096
+  inches_24_by_36   | "24 × 36 in"          | 6096       | 9144
+}
+
+pub table Orientation | label: Str {
+  portrait            | "Portrait"
+  landscape           | "Landscape"
+}
+
+// This is in millimeters.
+pub const widest_margin = 30
+pub type Margin = Int where 0 <= it <= widest_margin
+
+pub data Layout {
+  size: PrintSize = :square,
+  orientation: Orientation = :portrait,
+  margin: Margin = 0,
+}
+
+pub PrintSize is Json
+pub Orientation is Json
+pub Layout is Json
+
+fn Layout.width(self) -> Int {
+  if @orientation == :portrait { @size.short } else { @size.long }
+}
+
+fn Layout.height(self) -> Int {
+  if @orientation == :portrait { @size.long } else { @size.short }
+}
+
+// Whether a point, in ticks, is on the paper and at least the margin from each of its edges. The
+// paper's short side is 80,000 ticks long, and its middle is at (40,000, 40,000).
+pub spec fn clears_margin(layout: Layout, x: Int, y: Int) -> Bool {
+  (short, margin) = (layout.size.short, 10 * layout.margin)
+  (x - 40_000).abs() * short + 80_000 * margin <= 40_000 * layout.width()
+    and (y - 40_000).abs() * short + 80_000 * margin <= 40_000 * layout.height()
+}
+
+// The cells that are wholly on the paper.
+pub fn Layout.sheet(self) -> Area { Layout { ..self, margin: 0 }.usable() }
+
+// The cells that are wholly within the margin.
+pub fn Layout.usable(self) -> Area {
+  claim every column: Int {
+    every row: Int {
+      result.has(column, row)
+        == (clears_margin(self, column * cell_ticks, row * cell_ticks)
+          and clears_margin(self, (column + 1) * cell_ticks, (row + 1) * cell_ticks))
+    }
+  }
+
+  middle = square_cells / 2
+  (across, down) = (@cells_to_margin(@width()), @cells_to_margin(@height()))
+  Area { left: middle - across, top: middle - down, right: middle + across, bottom: middle + down }
+}
+
+// How many whole cells fit between the middle of a side of this length and the margin at its end.
+fn Layout.cells_to_margin(self, side: Int) -> Int {
+  (side - 2 * @margin * tenths_per_mm) * square_cells / (2 * @size.short)
+}
