@@ -13,7 +13,7 @@ pub type Edge = Int where least_edge <= it <= most_edge
 pub data Area { left: Edge, top: Edge, right: Edge, bottom: Edge }
   where left <= right and top <= bottom
 
-pub const square = Area { left: 0, top: 0, right: square_cells, bottom: square_cells }
+pub const square_sheet = Area { left: 0, top: 0, right: square_cells, bottom: square_cells }
 
 // Every cell that's on any sheet is in this.
 pub const everywhere = Area {
@@ -28,4 +28,24 @@ pub fn Area.height(self) -> Int { @bottom - @top }
 
 pub fn Area.has(self, column: Int, row: Int) -> Bool {
   @left <= column < @right and @top <= row < @bottom
+}
+
+// The smallest area that has both in it.
+pub fn Area.joined(self, other: Area) -> Area {
+  Area {
+    left: min(@left, other.left),
+    top: min(@top, other.top),
+    right: max(@right, other.right),
+    bottom: max(@bottom, other.bottom),
+  }
+}
+
+// The blocks that cover this area, on a coarser grid whose blocks are this many cells wide.
+pub fn Area.in_blocks(self, cells: Int) -> Area {
+  Area {
+    left: @left.floor_div(cells),
+    top: @top.floor_div(cells),
+    right: @right.ceil_div(cells),
+    bottom: @bottom.ceil_div(cells),
+  }
 }

@@ -1,5 +1,5 @@
 // Which shapes a mark has touched. A shape is a connected patch of one color.
-import ./circle { sheet_cells }
+import ./area { least_edge, most_edge }
 import ./ground { Ground, bare }
 
 // Whether a cell's shape has changed, or borders on anything that has.
@@ -35,13 +35,17 @@ spec fn leads_to_change(
 
 // A proof's numbers have no limit, so they can't always be passed to `ink`.
 spec fn ink_of(ground: Ground, column: Int, row: Int) -> Int {
-  if 0 <= column < sheet_cells and 0 <= row < sheet_cells { ground.ink(column, row) } else { bare }
+  if least_edge <= column < most_edge and least_edge <= row < most_edge {
+    ground.ink(column, row)
+  } else {
+    bare
+  }
 }
 
 // Whether `rest` is the new ground, but for some cells of touched shapes, which are bare.
 pub spec fn lacks_only_touched(rest: Ground, before: Ground, after: Ground) -> Bool {
-  every column in 0..sheet_cells {
-    every row in 0..sheet_cells {
+  every column in least_edge..most_edge {
+    every row in least_edge..most_edge {
       rest.ink(column, row) == after.ink(column, row)
         or (rest.ink(column, row) == bare and is_touched(before, after, column, row))
     }
@@ -53,8 +57,9 @@ pub fn untouched_paint(before: Ground, after: Ground) -> Ground {
   claim lacks_only_touched(result, before, after)
 
   var rest = copy after
-  for row in 0..sheet_cells {
-    for column in 0..sheet_cells {
+  either = before.area.joined(after.area)
+  for row in either.top..either.bottom {
+    for column in either.left..either.right {
       if before.ink(column, row) == after.ink(column, row) { continue }
       for (across, down) in itself_and_sides {
         proof touch_spreads(before, after, column, row, column + across, row + down)

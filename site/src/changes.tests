@@ -1,4 +1,5 @@
 import random
+import ./area { square_sheet }
 import ./helpers { box, paint_box }
 
 // A U in one color, which stands on a bar in another, and a square that's apart from both.
@@ -53,7 +54,7 @@ fn plainly_touched(before: Ground, after: Ground) -> Set<(Int, Int)> {
 
 // It's proved that no other shape is wiped. This is after a touched one that's left.
 test "on mottled paint, just the touched shapes are wiped" (seed: u32) {
-  var rng = random.new(seed), before = Ground()
+  var rng = random.new(seed), before = Ground(square_sheet)
   for row in 0..patch_cells {
     for column in 0..patch_cells { before.paint(column, row, [bare, 1, 1, 1, 2][rng.below(5)]) }
   }

@@ -1,13 +1,17 @@
 // Circles on the sheet. They're measured in whole ticks, so that no rule depends on rounding.
 import json { Json }
+import ./area { least_edge, most_edge, square_cells }
 
-// The sheet is a square of cells, and a cell is a square of ticks.
-pub const sheet_cells = 800
+// A cell is a square of ticks.
 pub const cell_ticks = 100
-pub const sheet_ticks = sheet_cells * cell_ticks
+pub const least_tick = least_edge * cell_ticks
+pub const most_tick = most_edge * cell_ticks
 
-pub type Coordinate = Int where 0 <= it <= sheet_ticks
-pub type Radius = Int where 1 <= it <= sheet_ticks / 2
+// Every sheet's short side is as long as the square's.
+pub const most_radius = square_cells * cell_ticks / 2
+
+pub type Coordinate = Int where least_tick <= it <= most_tick
+pub type Radius = Int where 1 <= it <= most_radius
 
 pub data Circle { x: Coordinate, y: Coordinate, radius: Radius }
 pub Circle is Json
@@ -58,6 +62,9 @@ pub proof fn squares_grow(small: Int, large: Int) {
   claim small * small <= large * large
   claim if small.abs() < large.abs() { small * small < large * large }
 }
+
+// The row or the column that a tick is in.
+pub fn cell_of(tick: Int) -> Int { tick.floor_div(cell_ticks) }
 
 // A length in ticks as a length in cells, which is what's drawn and saved.
 pub fn in_cells(ticks: Int) -> F64 { F64(ticks) / F64(cell_ticks) }

@@ -1,7 +1,7 @@
 // Where the budget is best spent.
 import json { Json }
 import math { tau }
-import ./circle { sheet_cells }
+import ./area { least_edge, most_edge }
 import ./disc { Disc }
 import ./ground { Ground, bare }
 import ./point { Point, heading }
@@ -46,6 +46,6 @@ fn exposure(ground: Ground, disc: Disc) -> F64 {
 }
 
 fn ink_under(ground: Ground, point: Point) -> Int {
-  column = point.x.floor().to_int_clamped(-1, sheet_cells)
-  ground.ink(column, point.y.floor().to_int_clamped(-1, sheet_cells))
+  column = point.x.floor().to_int_clamped(least_edge - 1, most_edge)
+  ground.ink(column, point.y.floor().to_int_clamped(least_edge - 1, most_edge))
 }

@@ -1,5 +1,5 @@
 // A circle in floating point, measured in cells, for the search to work with.
-import ./circle { Circle, cell_ticks, in_cells, sheet_ticks }
+import ./circle { Circle, cell_ticks, in_cells, least_tick, most_radius, most_tick }
 import ./point { Point, heading }
 
 pub data Disc { center: Point, radius: F64 }
@@ -27,8 +27,8 @@ pub fn Disc.neighbor(self, angle: F64, radius: F64) -> Disc {
 pub fn Disc.to_circle(self) -> Circle? {
   scale = F64(cell_ticks)
   Circle {
-    x: try (@center.x * scale).round().to_int(0, sheet_ticks),
-    y: try (@center.y * scale).round().to_int(0, sheet_ticks),
-    radius: try (@radius * scale - 1.0).floor().to_int(1, sheet_ticks / 2),
+    x: try (@center.x * scale).round().to_int(least_tick, most_tick),
+    y: try (@center.y * scale).round().to_int(least_tick, most_tick),
+    radius: try (@radius * scale - 1.0).floor().to_int(1, most_radius),
   }
 }

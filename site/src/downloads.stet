@@ -2,7 +2,8 @@
 import browser
 import math { tau }
 import widgets/toasts
-import ./circle { in_cells, sheet_cells }
+import ./area { square_cells }
+import ./circle { in_cells }
 import ./poster { Poster }
 import ./studio
 import ./svg_file { svg_of }
@@ -28,11 +29,11 @@ pub action save_png() {
 }
 
 fn canvas_of(poster: Poster) -> OffscreenCanvas {
-  canvas = OffscreenCanvas(sheet_cells * pixels_per_cell, sheet_cells * pixels_per_cell)
+  canvas = OffscreenCanvas(square_cells * pixels_per_cell, square_cells * pixels_per_cell)
   pen = canvas.get_context("2d") else panic("a new canvas has a 2D context")
   pen.scale(pixels_per_cell, pixels_per_cell)
   pen.fill_style = "{poster.paints.paper}"
-  pen.fill_rect(0, 0, sheet_cells, sheet_cells)
+  pen.fill_rect(0, 0, square_cells, square_cells)
   for bubble in poster.foam.bubbles {
     circle = bubble.circle
     pen.fill_style = "{poster.paints.color(bubble.pot)}"

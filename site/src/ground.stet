@@ -1,5 +1,6 @@
 // The paint on the sheet, and what a circle finds beneath it.
-import ./circle { Circle, cell_ticks, holds, sheet_cells, sheet_ticks, squares_grow }
+import ./area { Area, Edge, least_edge, most_edge }
+import ./circle { Circle, cell_of, cell_ticks, holds, least_tick, most_tick, squares_grow }
 import ./overlap { Place, distance_to_cell, reaches_into }
 
 pub const pot_count = 8
@@ -9,35 +10,36 @@ pub const bare = 0
 pub type Pot = Int where 1 <= it <= pot_count
 pub type Ink = Int where bare <= it <= pot_count
 
-pub type Ground { cells: List<u8> }
-  claim @cells.size == sheet_cells * sheet_cells
+// Only the cells of its area can have paint.
+pub type Ground { pub readonly area: Area, cells: List<u8> }
+  claim @cells.size == @area.width() * @area.height()
   claim every cell in @cells { cell <= pot_count }
 
-pub fn Ground.new() -> Ground {
-  Ground { cells: List.filled(sheet_cells * sheet_cells, u8(bare)) }
+pub fn Ground.new(area: Area) -> Ground {
+  Ground { area, cells: List.filled(area.width() * area.height(), u8(bare)) }
 }
 
-fn is_on_sheet(column: Int, row: Int) -> Bool {
-  0 <= column < sheet_cells and 0 <= row < sheet_cells
+fn index_in(area: Area, column: Edge, row: Edge) -> Int {
+  (row - area.top) * area.width() + column - area.left
 }
 
-// All that lies beyond the sheet is bare.
 pub fn Ground.ink(self, column: Int, row: Int) -> Ink {
-  if is_on_sheet(column, row) { @cells[row * sheet_cells + column] } else { bare }
+  if @area.has(column, row) { @cells[index_in(@area, column, row)] } else { bare }
 }
 
 pub fn Ground.paint(edit self, column: Int, row: Int, ink: Ink) {
-  claim every x in 0..sheet_cells {
-    every y in 0..sheet_cells {
-      @ink(x, y) == if x == column and y == row { ink } else { old @ink(x, y) }
+  claim @area == old @area
+  claim every x in least_edge..most_edge {
+    every y in least_edge..most_edge {
+      @ink(x, y) == if x == column and y == row and @area.has(x, y) { ink } else { old @ink(x, y) }
     }
   }
 
-  if is_on_sheet(column, row) { @cells[row * sheet_cells + column] = u8(ink) }
+  if @area.has(column, row) { @cells[index_in(@area, column, row)] = u8(ink) }
 }
 
 pub fn Ground.has_center_of(self, circle: Circle) -> Bool {
-  @ink(circle.x / cell_ticks, circle.y / cell_ticks) != bare
+  @ink(cell_of(circle.x), cell_of(circle.y)) != bare
 }
 
 pub fn Ground.painted_cells(self) -> Size { @cells.count(cell => cell != bare) }
@@ -50,8 +52,8 @@ pub fn Ground.has_paint(self) -> Bool {
 
 // The ink on the square tick whose top left corner is at this point.
 spec fn ink_at(ground: Ground, x: Int, y: Int) -> Int {
-  if 0 <= x < sheet_ticks and 0 <= y < sheet_ticks {
-    ground.cells[y / cell_ticks * sheet_cells + x / cell_ticks]
+  if least_tick <= x < most_tick and least_tick <= y < most_tick {
+    ground.ink(cell_of(x), cell_of(y))
   } else {
     bare
   }
@@ -79,13 +81,13 @@ pub fn Ground.supports(self, circle: Circle) -> Bool {
   claim result == is_on_paint(self, circle)
 
   Circle { x, y, radius } = circle
-  if min(x, y) < radius or max(x, y) + radius > sheet_ticks {
-    proof spills_off_the_sheet(self, circle)
+  if min(x, y) - radius < least_tick or max(x, y) + radius > most_tick {
+    proof spills_off_every_sheet(self, circle)
     return false
   }
 
-  (top, bottom) = ((y - radius) / cell_ticks, (y + radius) / cell_ticks + 1)
-  (left, right) = ((x - radius) / cell_ticks, (x + radius) / cell_ticks + 1)
+  (top, bottom) = (cell_of(y - radius), cell_of(y + radius) + 1)
+  (left, right) = (cell_of(x - radius), cell_of(x + radius) + 1)
   for row in top..bottom {
     invariant every above in top..row {
       every column in left..right { not @spills_into(circle, column, above) }
@@ -121,13 +123,13 @@ fn Ground.spills_into(self, circle: Circle, column: Place, row: Place) -> Bool {
 proof fn reaches_the_cell_of_each_point(circle: Circle, x: Int, y: Int, left: Int, top: Int) {
   require x - 1 <= left <= x, y - 1 <= top <= y
 
-  spec is_on_a_cell = 0 <= left < sheet_ticks and 0 <= top < sheet_ticks
+  spec is_on_a_cell = least_tick <= left < most_tick and least_tick <= top < most_tick
   claim if holds(circle, x, y) {
     (x - circle.x).abs() < circle.radius and (y - circle.y).abs() < circle.radius
   }
 
   claim if holds(circle, x, y) and is_on_a_cell {
-    reaches_into(circle, left / cell_ticks, top / cell_ticks)
+    reaches_into(circle, cell_of(left), cell_of(top))
   }
 
   // Across, the point is within the radius.
@@ -138,8 +140,8 @@ proof fn reaches_the_cell_of_each_point(circle: Circle, x: Int, y: Int, left: In
 
   // On each axis, it's no nearer than its cell's nearest part.
   if is_on_a_cell {
-    squares_grow(distance_to_cell(circle.x, left / cell_ticks), x - circle.x)
-    squares_grow(distance_to_cell(circle.y, top / cell_ticks), y - circle.y)
+    squares_grow(distance_to_cell(circle.x, cell_of(left)), x - circle.x)
+    squares_grow(distance_to_cell(circle.y, cell_of(top)), y - circle.y)
   }
 }
 
@@ -152,20 +154,20 @@ proof fn spills_at_the_nearest_point(ground: Ground, circle: Circle, column: Pla
   prove holds(circle, x, y) and not is_amid_paint(ground, x, y)
 }
 
-// The cells just past the sheet's sides are bare too.
-proof fn spills_off_the_sheet(ground: Ground, circle: Circle) {
-  require min(circle.x, circle.y) < circle.radius
-    or max(circle.x, circle.y) + circle.radius > sheet_ticks
+// The cells just past the longest sheets' ends are bare too.
+proof fn spills_off_every_sheet(ground: Ground, circle: Circle) {
+  require min(circle.x, circle.y) - circle.radius < least_tick
+    or max(circle.x, circle.y) + circle.radius > most_tick
   claim not is_on_paint(ground, circle)
 
-  (column, row) = (circle.x / cell_ticks, circle.y / cell_ticks)
-  if circle.x < circle.radius {
-    spills_at_the_nearest_point(ground, circle, -1, row)
-  } else if circle.y < circle.radius {
-    spills_at_the_nearest_point(ground, circle, column, -1)
-  } else if circle.x + circle.radius > sheet_ticks {
-    spills_at_the_nearest_point(ground, circle, sheet_cells, row)
+  (column, row) = (cell_of(circle.x), cell_of(circle.y))
+  if circle.x - circle.radius < least_tick {
+    spills_at_the_nearest_point(ground, circle, least_edge - 1, row)
+  } else if circle.y - circle.radius < least_tick {
+    spills_at_the_nearest_point(ground, circle, column, least_edge - 1)
+  } else if circle.x + circle.radius > most_tick {
+    spills_at_the_nearest_point(ground, circle, most_edge, row)
   } else {
-    spills_at_the_nearest_point(ground, circle, column, sheet_cells)
+    spills_at_the_nearest_point(ground, circle, column, most_edge)
   }
 }

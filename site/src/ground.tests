@@ -1,4 +1,4 @@
-import ./helpers { box, circle_at }
+import ./helpers { box, circle_at, paint_box }
 
 test "a circle may fill a square, but not spill over any side by a tick" {
   ground = box(100, 200, 140, 240)
@@ -24,4 +24,16 @@ test "the paint ends where the sheet does" {
   expect ground.supports(circle_at(400, 400, 400))
   expect not ground.supports(circle_at(5, 400, 6))
   expect not ground.supports(circle_at(400, 795, 6))
+}
+
+test "the paint ends where its area does, on either side of the first row and column" {
+  var ground = Ground(Area { left: -161, top: -7, right: -121, bottom: 33 })
+  paint_box(edit ground, -200, -200, 100, 100, 1)
+  snug = circle_at(-141, 13, 20)
+  expect ground.painted_cells() == 1600 and ground.supports(snug)
+  for (across, down) in [(-1, 0), (1, 0), (0, -1), (0, 1)] {
+    expect not ground.supports(Circle { ..snug, x: snug.x + across, y: snug.y + down })
+  }
+
+  expect not ground.has_center_of(Circle { ..snug, y: -701 })
 }

@@ -1,4 +1,5 @@
 // Grounds and circles for the tests. Their sizes are given in cells.
+import ./area { square_sheet }
 import ./circle { Circle, cell_ticks }
 import ./ground { Ground, Ink }
 import ./marks { Mark }
@@ -15,7 +16,7 @@ pub fn paint_box(edit ground: Ground, left: Int, top: Int, right: Int, bottom: I
 }
 
 pub fn box(left: Int, top: Int, right: Int, bottom: Int) -> Ground {
-  var ground = Ground()
+  var ground = Ground(square_sheet)
   paint_box(edit ground, left, top, right, bottom, 1)
   ground
 }

@@ -1,5 +1,5 @@
 // How a gesture becomes paint. A cell is painted if its middle is inside the mark.
-import ./circle { sheet_cells }
+import ./area { Edge }
 import ./ground { Ground, Ink }
 import ./point { Point, middle_of_cell }
 
@@ -16,12 +16,20 @@ pub fn Mark.apply_to(self, edit ground: Ground) {
   }
 }
 
-// The first cell whose middle is at or past this position, kept within the sheet.
-fn cell_from(position: F64) -> Int { (position - 0.5).ceil().to_int_clamped(0, sheet_cells) }
+// The first of the ground's columns whose middle is at or past this position.
+fn column_from(ground: Ground, x: F64) -> Edge {
+  (x - 0.5).ceil().to_int_clamped(ground.area.left, ground.area.right)
+}
+
+fn row_from(ground: Ground, y: F64) -> Edge {
+  (y - 0.5).ceil().to_int_clamped(ground.area.top, ground.area.bottom)
+}
 
 fn brush_line(edit ground: Ground, from: Point, to: Point, radius: F64, ink: Ink) {
-  for row in cell_from(min(from.y, to.y) - radius)..cell_from(max(from.y, to.y) + radius) {
-    for column in cell_from(min(from.x, to.x) - radius)..cell_from(max(from.x, to.x) + radius) {
+  (left, right) = (min(from.x, to.x) - radius, max(from.x, to.x) + radius)
+  (top, bottom) = (min(from.y, to.y) - radius, max(from.y, to.y) + radius)
+  for row in row_from(ground, top)..row_from(ground, bottom) {
+    for column in column_from(ground, left)..column_from(ground, right) {
       if distance_to_line(middle_of_cell(column, row), from, to) < radius {
         ground.paint(column, row, ink)
       }
@@ -37,11 +45,13 @@ fn distance_to_line(point: Point, from: Point, to: Point) -> F64 {
 
 // This fills by the nonzero rule, as SVG does, so an outline that laps itself leaves no hole.
 fn fill_shape(edit ground: Ground, outline: [Point], ink: Ink) {
-  for row in 0..sheet_cells {
+  for row in ground.area.top..ground.area.bottom {
     var winding = 0, last_x = 0.0
     for (x, direction) in crossings(outline, F64(row) + 0.5) {
       if winding != 0 {
-        for column in cell_from(last_x)..cell_from(x) { ground.paint(column, row, ink) }
+        for column in column_from(ground, last_x)..column_from(ground, x) {
+          ground.paint(column, row, ink)
+        }
       }
 
       winding += direction

@@ -1,9 +1,10 @@
 import math
+import ./area { square_sheet }
 import ./ground { bare }
 import ./helpers { box }
 
 fn marked(style: Style, path: [(Int, Int)]) -> Ground {
-  var ground = Ground()
+  var ground = Ground(square_sheet)
   points = path.map(((x, y)) => Point { x: F64(x), y: F64(y) })
   Mark { style, ink: 1, path: points }.apply_to(edit ground)
   ground

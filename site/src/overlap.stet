@@ -1,8 +1,9 @@
 // How a circle lies over one cell of the sheet. Areas are in square ticks.
-import ./circle { Circle, Coordinate, cell_ticks, sheet_cells, squares_grow }
+import ./area { least_edge, most_edge }
+import ./circle { Circle, Coordinate, cell_ticks, squares_grow }
 
-// A row or a column, on the sheet or just past it. In a browser, a bounded number is quicker.
-pub type Place = Int where -1 <= it <= sheet_cells
+// A row or a column, on some sheet or just past it. In a browser, a bounded number is quicker.
+pub type Place = Int where least_edge - 1 <= it <= most_edge
 
 pub const cell_area = cell_ticks * cell_ticks
 

@@ -36,7 +36,7 @@ type Packer {
 pub fn pack(ground: Frozen<Ground>, detail: Detail, kept: [Circle], count: Size) -> List<Circle> {
   walls = walls_of(ground.value, detail.lean)
   middles = middles_of(ground.value, walls)
-  var packer = Packer { ground, detail, room: Room(walls), smallest: detail.smallest }
+  var packer = Packer { ground, detail, room: Room(ground.area, walls), smallest: detail.smallest }
   for middle in middles { packer.offer(:middle, middle) }
   for circle in kept {
     packer.room.block(disc_of(circle))
@@ -70,7 +70,7 @@ pub fn refill(
   neighbors = discs.filter(other => other.distance_to(space.center) < space.radius + 0.1)
   first = first_in(space, neighbors, count, seed).to_circle() else return []
 
-  room = Room(walls_of(ground.value, detail.lean) + discs + [disc_of(first)])
+  room = Room(ground.area, walls_of(ground.value, detail.lean) + discs + [disc_of(first)])
   smallest = (space.radius / 5.0).clamp(smallest_refill, detail.smallest)
   var packer = Packer { ground, detail, room, smallest, space }
   if count <= 3 { packer.offer_across(disc_of(first), space) }

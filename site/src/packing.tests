@@ -1,3 +1,4 @@
+import ./area { Area, square_sheet }
 import ./circle { are_apart }
 import ./foam { Foam }
 import ./ground { Ink, bare }
@@ -6,7 +7,7 @@ import ./marks { Mark }
 import ./point { middle_of_cell }
 
 fn painted(strokes: [Mark]) -> Frozen<Ground> {
-  var ground = Ground()
+  var ground = Ground(square_sheet)
   for mark in strokes { mark.apply_to(edit ground) }
   Frozen.of(ground)
 }
@@ -21,6 +22,21 @@ test "a round dab becomes one bubble of its own size" {
   first = disc_of(pack(painted([stroke(1, 200, [(301, 257)])]), :balanced, [], 10)[0])
   expect first.radius.is_near(99.5, 0.7)
   expect first.center.x.is_near(301.0, 1.0) and first.center.y.is_near(257.0, 1.0)
+}
+
+test "paint is filled out to each corner of an area that isn't the square" {
+  area = each(
+    Area { left: 0, top: -200, right: 800, bottom: 1000 },
+    Area { left: -127, top: 39, right: 927, bottom: 761 },
+  )
+
+  var ground = Ground(area)
+  corners =
+    [area.left + 40, area.right - 40].flat_map(x => [(x, area.top + 40), (x, area.bottom - 40)])
+  for corner in corners { stroke(1, 80, [corner]).apply_to(edit ground) }
+  var foam = Foam(Frozen.of(ground), 4)
+  foam.add_up_to(4, pack(foam.ground, :balanced, [], 4))
+  expect foam.bubbles.size == 4 and foam.circles().all(circle => circle.radius > 3900)
 }
 
 test "the largest bubbles are strung along the middle of a stroke" {
@@ -56,7 +72,7 @@ test "every separate shape gets its bubble before any gap is filled" {
 
 // Whether a circle of this radius would fit anywhere in the two-tone square, within one color.
 fn has_gap(ground: Ground, circles: [Circle], radius: F64) -> Bool {
-  room = Room(walls_of(ground, 0.0) + circles.map(disc_of))
+  room = Room(square_sheet, walls_of(ground, 0.0) + circles.map(disc_of))
   for row in 100..700 {
     for column in 100..700 {
       if ground.ink(column, row) == bare { continue }
@@ -151,6 +167,6 @@ test "a bubble never comes before one that's far wider" (
 }
 
 test "bare paper, and paint too thin to hold a bubble, get none" {
-  expect pack(Frozen.of(Ground()), :crisp, [], 100).is_empty()
+  expect pack(Frozen.of(Ground(square_sheet)), :crisp, [], 100).is_empty()
   expect pack(Frozen.of(box(10, 10, 700, 11)), :crisp, [], 100).is_empty()
 }

@@ -1,5 +1,6 @@
 // A poster, and the changes that its maker can make to it.
 import math { pi }
+import ./area { square_sheet }
 import ./circle { Circle, are_apart, cell_ticks, in_cells }
 import ./detail { Detail }
 import ./disc { disc_of }
@@ -29,7 +30,7 @@ pub fn Poster.new(marks: [Mark], budget: Budget, detail: Detail, take paints: Pa
   claim result.foam.budget == budget and result.detail == detail and result.paints == paints
   claim not result.holds_own_work
 
-  var ground = Ground()
+  var ground = Ground(square_sheet)
   for mark in marks { mark.apply_to(edit ground) }
   foam = filled(Frozen.of(ground), budget, detail)
   Poster { foam, detail, paints, holds_own_work: false }

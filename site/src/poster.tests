@@ -1,3 +1,4 @@
+import crc
 import ./examples { Example }
 import ./ground { Ink, bare }
 import ./helpers { are_touching, box, circle_at, paint_box, stroke }
@@ -15,6 +16,27 @@ fn Poster.after_pop(self, index: Size, seed: Int) -> Poster {
 }
 
 fn Poster.count_of(self, pot: Int) -> Size { @foam.bubbles.count(bubble => bubble.pot == pot) }
+
+fn Poster.checksum(self) -> u32 {
+  lines = @foam.bubbles.map(it => "{it.circle.x} {it.circle.y} {it.circle.radius} {it.pot}")
+  crc.crc32(0, lines.join(","))
+}
+
+// These sums come from the program as it was when every sheet was square.
+test "the square sheet paints and pops just as it always has" {
+  set_time_limit(2m)
+  (example, sums): (Example, [u32; 5]) = each(
+    (:fish, [671127187, 150231547, 2576756674, 452435029, 1662477111]),
+    (:sunset, [2966876745, 1030956463, 773910337, 1389280993, 2936667447]),
+    (:lettering, [3980486130, 162389239, 1577396407, 948903464, 3806503365]),
+  )
+
+  first = poster_of(example.marks(), 1000)
+  popped = first.after_pop(0, 7)
+  marked = popped.after(stroke(2, 90, [(-20, 30), (400, 300), (790, 820)]))
+  posters = [first, popped, marked, marked.with_budget(2000), marked.with_detail(:crisp)]
+  expect posters.map(poster => poster.checksum()) == sums.list()
+}
 
 test "a picture uses four fifths of its budget" {
   expect poster_of(each(Example.all).marks(), 500).foam.bubbles.size == 400

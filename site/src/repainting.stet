@@ -1,6 +1,6 @@
 // Which bubbles stay when the paint changes, and which are new.
 import ./changes { is_touched, untouched_paint }
-import ./circle { Circle, are_apart, cell_ticks }
+import ./circle { Circle, are_apart, cell_of }
 import ./detail { Detail }
 import ./foam { Foam, first_fill, four_fifths }
 import ./ground { Ground, bare, is_on_paint }
@@ -8,7 +8,7 @@ import ./packing { pack, worthiest_first }
 
 // A circle belongs to the shape that's under its center.
 spec fn is_in_untouched_shape(circle: Circle, before: Ground, after: Ground) -> Bool {
-  (column, row) = (circle.x / cell_ticks, circle.y / cell_ticks)
+  (column, row) = (cell_of(circle.x), cell_of(circle.y))
   after.ink(column, row) != bare and not is_touched(before, after, column, row)
 }
 

@@ -2,13 +2,12 @@
 // cell at the paint's edge, and each point of a border between colors. A border's discs have a
 // negative radius, which lets a bubble lean that far across it.
 import math { tau }
-import ./circle { sheet_cells }
+import ./area { Area }
 import ./disc { Disc }
 import ./ground { Ground, bare }
 import ./point { Point, heading, middle_of_cell }
 
 const bucket_cells = 10
-const buckets_across = sheet_cells / bucket_cells
 
 // A disc of this radius just hides a cell, corners and all.
 const bare_cell_radius = 0.7072
@@ -17,11 +16,12 @@ const bare_cell_radius = 0.7072
 const first_reach = 4.0
 const last_reach = 512.0
 
-// The sheet is cut into square buckets, and each lists the obstacles that reach into it.
-pub type Room { buckets: List<List<Disc>> }
+// An area is cut into a grid of square buckets, and each lists the obstacles that reach into it.
+pub type Room { grid: Area, buckets: List<List<Disc>> }
 
-pub fn Room.new(take walls: List<Disc>) -> Room {
-  var room = Room { buckets: List.filled(buckets_across * buckets_across, List<Disc>()) }
+pub fn Room.new(area: Area, take walls: List<Disc>) -> Room {
+  grid = area.in_blocks(bucket_cells)
+  var room = Room { grid, buckets: List.filled(grid.width() * grid.height(), List<Disc>()) }
   for wall in walls { room.block(wall) }
   room
 }
@@ -29,8 +29,9 @@ pub fn Room.new(take walls: List<Disc>) -> Room {
 // The obstacles that the paint itself makes. A bubble may cross a border by `lean`.
 pub fn walls_of(ground: Ground, lean: F64) -> List<Disc> {
   var walls = List<Disc>()
-  for row in -1..=sheet_cells {
-    for column in -1..=sheet_cells {
+  area = ground.area
+  for row in area.top - 1..=area.bottom {
+    for column in area.left - 1..=area.right {
       ink = ground.ink(column, row)
       (right, below) = (ground.ink(column + 1, row), ground.ink(column, row + 1))
       if ink == bare {
@@ -46,25 +47,29 @@ pub fn walls_of(ground: Ground, lean: F64) -> List<Disc> {
   walls
 }
 
-fn bucket_at(position: F64) -> Int {
-  (position / F64(bucket_cells)).to_int_clamped(0, buckets_across - 1)
+fn Room.column_at(self, x: F64) -> Int {
+  (x / F64(bucket_cells) - F64(@grid.left)).to_int_clamped(0, @grid.width() - 1)
+}
+
+fn Room.row_at(self, y: F64) -> Int {
+  (y / F64(bucket_cells) - F64(@grid.top)).to_int_clamped(0, @grid.height() - 1)
 }
 
 pub fn Room.block(edit self, obstacle: Disc) {
   (center, reach) = (obstacle.center, max(obstacle.radius, 0.0))
-  for row in bucket_at(center.y - reach)..=bucket_at(center.y + reach) {
-    for column in bucket_at(center.x - reach)..=bucket_at(center.x + reach) {
-      @buckets[row * buckets_across + column].push(obstacle)
+  for row in @row_at(center.y - reach)..=@row_at(center.y + reach) {
+    for column in @column_at(center.x - reach)..=@column_at(center.x + reach) {
+      @buckets[row * @grid.width() + column].push(obstacle)
     }
   }
 }
 
 // Visits every obstacle within reach of a point, and some others. One may come up several times.
 fn Room.visit_near(self, x: F64, y: F64, reach: F64, visit: fn(Disc)) {
-  (left, right) = (bucket_at(x - reach), bucket_at(x + reach))
-  for row in bucket_at(y - reach)..=bucket_at(y + reach) {
+  (left, right) = (@column_at(x - reach), @column_at(x + reach))
+  for row in @row_at(y - reach)..=@row_at(y + reach) {
     for column in left..=right {
-      for obstacle in @buckets[row * buckets_across + column] { visit(obstacle) }
+      for obstacle in @buckets[row * @grid.width() + column] { visit(obstacle) }
     }
   }
 }

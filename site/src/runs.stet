@@ -1,9 +1,7 @@
 // The paint as level runs of one color, which is how it's drawn and stored.
 import json { Json }
-import ./circle { sheet_cells }
+import ./area { Area, Edge }
 import ./ground { Ground, Pot, bare }
-
-pub type Edge = Int where 0 <= it <= sheet_cells
 
 // A run takes in its left cell, but not its right.
 pub data Run { row: Edge, left: Edge, right: Edge, pot: Pot }
@@ -11,9 +9,10 @@ pub Run is Json
 
 pub fn runs_of(ground: Ground) -> List<Run> {
   var runs = List<Run>()
-  for row in 0..sheet_cells {
-    var left = 0
-    for right in 1..=sheet_cells {
+  area = ground.area
+  for row in area.top..area.bottom {
+    var left = area.left
+    for right in area.left + 1..=area.right {
       ink = ground.ink(left, row)
       if ground.ink(right, row) == ink { continue }
       if ink != bare { runs.push(Run { row, left, right, pot: ink }) }
@@ -24,8 +23,8 @@ pub fn runs_of(ground: Ground) -> List<Run> {
   runs
 }
 
-pub fn ground_of(runs: [Run]) -> Ground {
-  var ground = Ground()
+pub fn ground_of(runs: [Run], area: Area) -> Ground {
+  var ground = Ground(area)
   for run in runs {
     for column in run.left..run.right { ground.paint(column, run.row, run.pot) }
   }

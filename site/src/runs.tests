@@ -1,3 +1,4 @@
+import ./area { square_sheet }
 import ./examples { Example }
 import ./helpers { box, paint_box }
 
@@ -10,7 +11,7 @@ test "a run ends at another color, at bare paper and at the sheet's edge" {
 }
 
 test "a picture's runs give the same picture back" {
-  var ground = Ground()
+  var ground = Ground(square_sheet)
   for mark in each(Example.all).marks() { mark.apply_to(edit ground) }
-  expect ground_of(runs_of(ground)) == ground
+  expect ground_of(runs_of(ground), square_sheet) == ground
 }

@@ -1,5 +1,5 @@
 // The sheet that's painted on.
-import ./circle { sheet_cells }
+import ./area { square_cells }
 import ./drawing { Bubbles, MarkPicture, PaintedGround, Ring }
 import ./hand
 import ./point { Point }
@@ -8,7 +8,7 @@ import ./studio
 // How many cells an arrow key moves the tool by. With Shift it's few enough to reach any bubble.
 const key_step = 20.0
 const fine_key_step = 1.0
-const sheet_side = F64(sheet_cells)
+const sheet_side = F64(square_cells)
 
 // Where the tool is, while it's over the sheet.
 var cursor: Point? = none
@@ -132,7 +132,7 @@ pub view Sheet() {
 
 // Each layer is an <svg> of its own, so that moving the brush doesn't repaint every bubble.
 view Layer(children: view(), ...svg) {
-  <svg viewBox="0 0 {sheet_cells} {sheet_cells}" aria-hidden="true" ...>children()</svg>
+  <svg viewBox="0 0 {square_cells} {square_cells}" aria-hidden="true" ...>children()</svg>
 }
 
 view Cursor(at: Point) {

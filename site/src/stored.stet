@@ -1,6 +1,7 @@
 // A poster as the browser keeps it between visits.
 import colors { Color }
 import json { Json }
+import ./area { square_sheet }
 import ./circle { Circle }
 import ./detail { Detail }
 import ./foam { Foam }
@@ -41,7 +42,7 @@ pub fn Stored.to_poster(self) -> Poster? {
   }
 
   paints = try Paints.of(@paper, @pots)
-  var foam = Foam(Frozen.of(ground_of(@paint)), @budget)
+  var foam = Foam(Frozen.of(ground_of(@paint, square_sheet)), @budget)
   for circle in @circles { foam.add(circle) }
   Poster {
     foam,

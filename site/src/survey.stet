@@ -1,5 +1,6 @@
 // Which paint covers most of a circle's ground. Areas are in square ticks.
-import ./circle { Circle, cell_ticks, sheet_cells }
+import ./area { least_edge, most_edge }
+import ./circle { Circle, cell_of }
 import ./ground { Ground, Pot, pot_count }
 import ./overlap {
   Place, cell_area, count_overlap, covers_cell, distance_to_cell, overlap, overlap_beyond_reach,
@@ -8,15 +9,15 @@ import ./overlap {
 
 // How much of the circle lies on this ink.
 spec fn share(ground: Ground, circle: Circle, ink: Int) -> Int {
-  share_above(ground, circle, ink, sheet_cells)
+  share_above(ground, circle, ink, most_edge)
 }
 
 spec fn share_above(ground: Ground, circle: Circle, ink: Int, end: Int) -> Int {
-  range_list(0, end).sum(row => share_left_of(ground, circle, ink, sheet_cells, row))
+  range_list(least_edge, end).sum(row => share_left_of(ground, circle, ink, most_edge, row))
 }
 
 spec fn share_left_of(ground: Ground, circle: Circle, ink: Int, end: Int, row: Int) -> Int {
-  range_list(0, end).sum(column => {
+  range_list(least_edge, end).sum(column => {
     if ground.ink(column, row) == ink { overlap(circle, column, row) } else { 0 }
   })
 }
@@ -69,13 +70,13 @@ fn survey(ground: Ground, circle: Circle, counts_rim: Bool) -> Shares {
   var least = [0; pot_count + 1], most = [0; pot_count + 1]
   (top, bottom) = cells_within(circle.y, circle.radius)
   (left, right) = cells_within(circle.x, circle.radius)
-  proof rows_add_nothing(ground, circle, 0, top)
+  proof rows_add_nothing(ground, circle, least_edge, top)
   for row in top..bottom {
     invariant every ink in 1..=pot_count {
       least[ink] <= share_above(ground, circle, ink, row) <= most[ink]
     }
 
-    proof columns_add_nothing(ground, circle, row, 0, left)
+    proof columns_add_nothing(ground, circle, row, least_edge, left)
     for column in left..right {
       invariant every ink in 1..=pot_count {
         least[ink]
@@ -95,21 +96,21 @@ fn survey(ground: Ground, circle: Circle, counts_rim: Bool) -> Shares {
       }
     }
 
-    proof columns_add_nothing(ground, circle, row, right, sheet_cells)
+    proof columns_add_nothing(ground, circle, row, right, most_edge)
   }
 
-  proof rows_add_nothing(ground, circle, bottom, sheet_cells)
+  proof rows_add_nothing(ground, circle, bottom, most_edge)
   Shares { least, most }
 }
 
-// Along one axis, the first of the sheet's cells that's within reach, and the one after the last.
+// Along one axis, the first cell of any sheet that's within reach, and the one after the last.
 fn cells_within(center: Int, reach: Int) -> (Int, Int) {
-  (max(center - reach, 0) / cell_ticks, min((center + reach) / cell_ticks + 1, sheet_cells))
+  (max(cell_of(center - reach), least_edge), min(cell_of(center + reach) + 1, most_edge))
 }
 
 // The rows and columns that are out of the circle's reach can be skipped.
 proof fn rows_add_nothing(ground: Ground, circle: Circle, from: Int, to: Int) {
-  require 0 <= from <= to <= sheet_cells
+  require least_edge <= from <= to <= most_edge
   require every row in from..to { distance_to_cell(circle.y, row) >= circle.radius }
   claim every ink in 1..=pot_count {
     share_above(ground, circle, ink, to) == share_above(ground, circle, ink, from)
@@ -117,12 +118,12 @@ proof fn rows_add_nothing(ground: Ground, circle: Circle, from: Int, to: Int) {
 
   if from < to {
     rows_add_nothing(ground, circle, from, to - 1)
-    columns_add_nothing(ground, circle, to - 1, 0, sheet_cells)
+    columns_add_nothing(ground, circle, to - 1, least_edge, most_edge)
   }
 }
 
 proof fn columns_add_nothing(ground: Ground, circle: Circle, row: Place, from: Int, to: Int) {
-  require 0 <= from <= to <= sheet_cells
+  require least_edge <= from <= to <= most_edge
   require every column in from..to {
     max(distance_to_cell(circle.x, column), distance_to_cell(circle.y, row)) >= circle.radius
   }

@@ -1,5 +1,6 @@
 import math
 import random
+import ./area { square_sheet }
 import ./circle { in_cells }
 import ./detail { Detail }
 import ./examples { Example }
@@ -32,7 +33,7 @@ test "a tiny circle on a border takes the side that it leans to" {
 
 test "an exact tie goes to the pot with the lower number, on whichever side it is" {
   (left, right) = each((3, 6), (6, 3))
-  var ground = Ground()
+  var ground = Ground(square_sheet)
   paint_box(edit ground, 0, 0, 50, 100, left)
   paint_box(edit ground, 50, 0, 100, 100, right)
   expect commonest_pot(ground, circle_at(50, 50, 15)) == 3
@@ -102,7 +103,7 @@ fn allowed_shortfall(circle: Circle) -> F64 {
 
 // Cells of two paints, mixed at random, make a near tie of almost every circle.
 test "on mottled paint, the chosen pot is the true leader, or within a hair of it" (seed: u32) {
-  var rng = random.new(seed), ground = Ground()
+  var rng = random.new(seed), ground = Ground(square_sheet)
   for row in 0..40 {
     for column in 0..40 { ground.paint(column, row, 4 + rng.below(2)) }
   }

@@ -1,7 +1,8 @@
 // A poster as an SVG file that has nothing in it but circles. The paper is the root's background,
 // so a cutter or a drawing program finds no shape for it.
 import markup
-import ./circle { in_cells, sheet_cells }
+import ./area { square_cells }
+import ./circle { in_cells }
 import ./foam { Bubble }
 import ./paints { Paints }
 
@@ -13,7 +14,7 @@ pub fn svg_of(bubbles: [Bubble], paints: Paints) -> Text {
     circles.push("  <circle cx=\"{x}\" cy=\"{y}\" r=\"{radius}\" fill=\"{color}\"/>\n")
   }
 
-  (size, paper) = (sheet_cells, paints.paper)
+  (size, paper) = (square_cells, paints.paper)
   file: Html = """
     <svg xmlns="http://www.w3.org/2000/svg" width="{size}" height="{size}" viewBox="0 0 {size} {size}" style="background:rgb({paper.red()},{paper.green()},{paper.blue()})">
     {circles}</svg>
