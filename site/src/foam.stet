@@ -1,7 +1,7 @@
 // The bubbles on a poster, and the rules that they keep. Other files only propose circles. This one
 // decides which are let in, and what color each is.
 import ./circle { Circle, are_apart, cell_ticks }
-import ./ground { Ground, Pot, is_on_paint }
+import ./ground { Ground, Pot, have_same_paint, is_on_paint }
 import ./survey { commonest_pot, covers_most }
 
 // A bubble that's one cell wide is about a pixel on the screen, and four in a saved PNG.
@@ -34,6 +34,13 @@ pub fn Foam.with_budget(self, budget: Size) -> Foam {
   require @bubbles.size <= budget
 
   Foam { ..self, budget }
+}
+
+// The same bubbles, on the same paint in another area.
+pub fn Foam.with_ground(self, take ground: Frozen<Ground>) -> Foam {
+  proved require have_same_paint(ground.value, @ground.value)
+
+  Foam { ..self, ground }
 }
 
 // How many more bubbles the budget allows.

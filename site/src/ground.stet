@@ -19,6 +19,16 @@ pub fn Ground.new(area: Area) -> Ground {
   Ground { area, cells: List.filled(area.width() * area.height(), u8(bare)) }
 }
 
+// A ground that has the given ink on each cell of its area.
+pub fn Ground.traced(area: Area, ink_of: fn(Int, Int) -> Ink) -> Ground {
+  var ground = Ground(area)
+  for row in area.top..area.bottom {
+    for column in area.left..area.right { ground.paint(column, row, ink_of(column, row)) }
+  }
+
+  ground
+}
+
 fn index_in(area: Area, column: Edge, row: Edge) -> Int {
   (row - area.top) * area.width() + column - area.left
 }
@@ -36,6 +46,26 @@ pub fn Ground.paint(edit self, column: Int, row: Int, ink: Ink) {
   }
 
   if @area.has(column, row) { @cells[index_in(@area, column, row)] = u8(ink) }
+}
+
+// Whether every cell has the same ink in both, whatever their areas are.
+pub spec fn have_same_paint(a: Ground, b: Ground) -> Bool {
+  every column in least_edge..most_edge {
+    every row in least_edge..most_edge { a.ink(column, row) == b.ink(column, row) }
+  }
+}
+
+pub fn Ground.has_same_paint_as(self, other: Ground) -> Bool {
+  claim result == have_same_paint(self, other)
+
+  either = @area.joined(other.area)
+  for row in either.top..either.bottom {
+    for column in either.left..either.right {
+      if @ink(column, row) != other.ink(column, row) { return false }
+    }
+  }
+
+  true
 }
 
 pub fn Ground.has_center_of(self, circle: Circle) -> Bool {

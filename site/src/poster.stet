@@ -1,11 +1,13 @@
 // A poster, and the changes that its maker can make to it.
 import math { pi }
-import ./area { square_sheet }
+import ./area { everywhere, square_sheet }
 import ./circle { Circle, are_apart, cell_ticks, in_cells }
 import ./detail { Detail }
 import ./disc { disc_of }
 import ./foam { Foam, first_fill, four_fifths, least_popped_radius }
-import ./ground { Ground }
+import ./ground { Ground, Ink }
+import ./hiding { Hidden, divided }
+import ./layout { Layout }
 import ./marks { Mark }
 import ./packing { pack, refill, worthiest_first }
 import ./paints { Paints }
@@ -20,20 +22,49 @@ pub type Budget = Int where least_budget <= it <= most_budget
 const least_good_coverage = 80
 
 // A mark or a pop makes a poster its maker's own work, until there's no paint left to lose.
-pub data Poster { foam: Foam, detail: Detail, paints: Paints, holds_own_work: Bool }
-
-spec fn has_settings_of(a: Poster, b: Poster) -> Bool {
-  a.foam.budget == b.foam.budget and a.detail == b.detail and a.paints == b.paints
+pub data Poster {
+  foam: Foam,
+  hidden: Hidden,
+  layout: Layout,
+  detail: Detail,
+  paints: Paints,
+  holds_own_work: Bool,
 }
 
-pub fn Poster.new(marks: [Mark], budget: Budget, detail: Detail, take paints: Paints) -> Poster {
-  claim result.foam.budget == budget and result.detail == detail and result.paints == paints
-  claim not result.holds_own_work
+spec fn has_settings_of(a: Poster, b: Poster) -> Bool {
+  a.foam.budget == b.foam.budget
+    and a.detail == b.detail
+    and a.paints == b.paints
+    and a.layout == b.layout
+}
 
-  var ground = Ground(square_sheet)
-  for mark in marks { mark.apply_to(edit ground) }
-  foam = filled(Frozen.of(ground), budget, detail)
-  Poster { foam, detail, paints, holds_own_work: false }
+// The paint on a cell, whether it's hidden or not.
+fn Poster.ink(self, column: Int, row: Int) -> Ink {
+  if @foam.ground.area.has(column, row) {
+    @foam.ground.ink(column, row)
+  } else {
+    @hidden.ink(column, row)
+  }
+}
+
+pub fn Poster.has_paint(self) -> Bool { @foam.ground.has_paint() or @hidden.has_paint() }
+
+// The marks go on the middle 800 by 800 cells, even those in the margin, where they're hidden.
+pub fn Poster.new(
+  marks: [Mark],
+  budget: Budget,
+  detail: Detail,
+  take paints: Paints,
+  layout: Layout = Layout {},
+) -> Poster {
+  claim result.foam.budget == budget and result.detail == detail and result.paints == paints
+  claim result.layout == layout and not result.holds_own_work
+
+  var picture = Ground(square_sheet)
+  for mark in marks { mark.apply_to(edit picture) }
+  (ground, hidden) = divided(picture, layout.usable())
+  foam = filled(ground, budget, detail)
+  Poster { foam, hidden, layout, detail, paints, holds_own_work: false }
 }
 
 // Refills the shapes that the mark touches. This is none if the mark changes no paint.
@@ -42,13 +73,28 @@ pub fn Poster.with_mark(self, mark: Mark) -> Poster? {
     has_settings_of(after, self) and spares_untouched(@foam, after.foam)
   }
 
-  claim if result is some(after) { after.holds_own_work == after.foam.ground.has_paint() }
+  claim if result is some(after) {
+    after.holds_own_work == after.has_paint() and after.hidden == @hidden
+  }
 
   var ground = copy @foam.ground.value
   mark.apply_to(edit ground)
   if ground == @foam.ground.value { return none }
   foam = repainted(@foam, Frozen.of(ground), @detail)
-  Poster { ..self, foam, holds_own_work: foam.ground.has_paint() }
+  Poster { ..self, foam, holds_own_work: foam.ground.has_paint() or @hidden.has_paint() }
+}
+
+// Hides the paint that's no longer on usable cells, and reveals what now is.
+pub fn Poster.with_layout(self, layout: Layout) -> Poster {
+  whole = Ground.traced(everywhere, (column, row) => @ink(column, row))
+  (ground, hidden) = divided(whole, layout.usable())
+  foam = if ground.has_same_paint_as(@foam.ground.value) {
+    @foam.with_ground(ground)
+  } else {
+    repainted(@foam, ground, @detail)
+  }
+
+  Poster { ..self, foam, hidden, layout }
 }
 
 pub fn Poster.with_budget(self, budget: Budget) -> Poster {

@@ -305,9 +305,50 @@ test "the budget is short from four fifths of it up, and from 79% covered down" 
   expect Poster { ..poster_of([], budget), foam }.is_short_of_budget() == is_short
 }
 
-// Marks lie on a coarse grid, which runs past the sheet, so that they often cross and meet its
+test "a layout that hides and reveals no paint leaves every bubble, refills included" {
+  popped = poster_of(Example.fish.marks(), 1000).after_pop(0, 1)
+  moved = popped.with_layout(Layout { size: each(:a3, :letter), orientation: :landscape })
+  expect popped.foam.bubbles.size > 800 and moved.foam.bubbles == popped.foam.bubbles
+  expect not moved.hidden.has_paint() and moved.with_layout(Layout {}) == popped
+}
+
+test "hiding and revealing paint act on the bubbles as erasing and painting it do" {
+  (tall, short) = (Layout { size: :a3 }, Layout { size: :letter, margin: 3 })
+  bar = stroke(2, 40, [(100, -140), (700, -140)])
+  both = poster_of([stroke(1, 90, [(100, 300), (700, 300)])], 100).with_layout(tall).after(bar)
+  (hidden, erased) = (both.with_layout(short), both.after(Mark { ..bar, ink: bare }))
+  expect both.count_of(2) > 10 and hidden.hidden.has_paint()
+  expect hidden.foam.bubbles == erased.foam.bubbles
+  expect hidden.percent_covered() == erased.percent_covered()
+  expect hidden.with_layout(tall) == erased.after(bar)
+}
+
+test "a mark changes no hidden paint, and puts none in the margin" {
+  plain = poster_of([stroke(1, 60, [(30, 400)])], 100)
+  framed = plain.with_layout(Layout { size: :a4, margin: 21 })
+  expect framed.foam.bubbles.is_empty() and framed.percent_covered() is none
+  expect framed.with_mark(stroke(each(bare, 2), 100, [(20, 400), (20, 900)])) is none
+  expect framed.with_layout(Layout {}) == plain
+}
+
+test "a picture goes on the middle 800 by 800 cells, and what's in the margin is hidden" {
+  layout = Layout { size: :a4, margin: 10 }
+  framed = Poster(Example.fish.marks(), 50, :balanced, Scheme.midnight.paints(), layout: layout)
+  whole = framed.with_layout(Layout { size: :inches_24_by_36 })
+  expect framed.hidden.has_paint() and not whole.hidden.has_paint() and not whole.holds_own_work
+  expect whole.foam.ground.has_same_paint_as(poster_of(Example.fish.marks(), 50).foam.ground.value)
+}
+
+test "own work lasts while any paint is hidden" {
+  far = poster_of([], 100).with_layout(Layout { size: :a3 }).after(stroke(1, 20, [(400, -100)]))
+  dabbed = far.with_layout(Layout {}).after(stroke(1, 20, [(400, 400)]))
+  erased = dabbed.after(stroke(bare, 100, [(400, 400)]))
+  expect not erased.foam.ground.has_paint() and erased.holds_own_work
+}
+
+// Marks lie on a coarse grid, which runs past the sheets, so that they often cross and meet an
 // edge.
-type Spot = Int where -1 <= it <= 9
+type Spot = Int where -3 <= it <= 11
 type Width = Int where 1 <= it <= 20
 
 type Step =
@@ -315,6 +356,7 @@ type Step =
   | pop(which: u8, seed: u8)
   | budget(Budget)
   | detail(Detail)
+  | layout(Layout)
 
 fn Poster.after_step(self, step: Step) -> Poster {
   match step {
@@ -331,14 +373,18 @@ fn Poster.after_step(self, step: Step) -> Poster {
     }
     :budget(budget) => @with_budget(budget)
     :detail(level) => @with_detail(level)
+    :layout(layout) => @with_layout(layout)
   }
 }
 
 // The rules are proved, so this is after what they leave out: a panic in the search, a search
 // whose proposals are refused, a meager refill, and a poster that doesn't come back from storage.
-test "after any steps, the rules accept all that the search proposes" (steps: [Step; 4]) {
+test "after any steps, the rules accept all that the search proposes" (
+  first: Layout,
+  steps: [Step; 4],
+) {
   set_time_limit(10m)
-  var poster = poster_of([stroke(1, 150, [(200, 300), (500, 400)])], 200)
+  var poster = poster_of([stroke(1, 150, [(200, 300), (500, 400)])], 200).with_layout(first)
   for step in steps {
     poster = poster.after_step(step)
     kept = poster.foam.circles()

@@ -1,16 +1,18 @@
 // A poster as the browser keeps it between visits.
 import colors { Color }
 import json { Json }
-import ./area { square_sheet }
+import ./area { everywhere }
 import ./circle { Circle }
 import ./detail { Detail }
 import ./foam { Foam }
+import ./hiding { divided }
+import ./layout { Layout }
 import ./paints { Paints }
 import ./poster { Budget, Poster }
 import ./runs { Run, ground_of, runs_of }
 
 pub data Stored {
-  paint: List<Run>,
+  paint: List<Run>,  // Hidden paint is among these.
   circles: List<Circle>,
   budget: Budget,
   detail: Detail,
@@ -19,35 +21,42 @@ pub data Stored {
 
   // A poster that was stored before this was kept track of may be anyone's work.
   holds_own_work: Bool = true,
+  layout: Layout = Layout {},
 }
 
 pub Stored is Json
 
 pub fn stored_form(poster: Poster) -> Stored {
+  var paint = runs_of(poster.foam.ground.value)
+  if poster.hidden.ground is some(hidden) { paint.append(runs_of(hidden.value)) }
   Stored {
-    paint: runs_of(poster.foam.ground.value),
+    paint,
     circles: poster.foam.circles(),
     budget: poster.foam.budget,
     detail: poster.detail,
     paper: poster.paints.paper,
     pots: poster.paints.pots,
     holds_own_work: poster.holds_own_work,
+    layout: poster.layout,
   }
 }
 
 // What's stored may have been tampered with, so each circle has to pass the rules again.
 pub fn Stored.to_poster(self) -> Poster? {
   claim if result is some(poster) {
-    poster.holds_own_work == (@holds_own_work and poster.foam.ground.has_paint())
+    poster.holds_own_work == (@holds_own_work and poster.has_paint())
   }
 
   paints = try Paints.of(@paper, @pots)
-  var foam = Foam(Frozen.of(ground_of(@paint, square_sheet)), @budget)
+  (ground, hidden) = divided(ground_of(@paint, everywhere), @layout.usable())
+  var foam = Foam(ground, @budget)
   for circle in @circles { foam.add(circle) }
   Poster {
     foam,
+    hidden,
+    layout: @layout,
     detail: @detail,
     paints,
-    holds_own_work: @holds_own_work and foam.ground.has_paint(),
+    holds_own_work: @holds_own_work and (foam.ground.has_paint() or hidden.has_paint()),
   }
 }

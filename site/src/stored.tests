@@ -8,6 +8,22 @@ test "a poster comes back just as it was, pops and all" {
   expect json.decode<Stored>(json.encode(stored_form(poster))).to_poster() == poster
 }
 
+test "a poster comes back with its layout and its hidden paint, which is still own work" {
+  tall = Poster([], 50, :loose, Scheme.orchard.paints(), layout: Layout { size: :inches_24_by_36 })
+  marked = tall.with_mark(stroke(3, 90, [(0, -200), (800, -200)])) else panic("it paints")
+  poster = marked.with_layout(Layout { size: :a2, orientation: :landscape, margin: 7 })
+  expect poster.hidden.has_paint() and poster.holds_own_work
+  expect json.decode<Stored>(json.encode(stored_form(poster))).to_poster() == poster
+}
+
+test "a stored circle that's in the margin is left out, and the paint there is hidden" {
+  poster = Poster([stroke(1, 100, [(50, 300)])], 50, :crisp, Scheme.orchard.paints())
+  restored = Stored { ..stored_form(poster), layout: Layout { margin: 1 } }.to_poster()
+    else panic("it opens")
+  expect poster.foam.bubbles.size == 1 and restored.foam.bubbles.is_empty()
+  expect restored.with_layout(Layout {}).foam.ground == poster.foam.ground
+}
+
 test "a stored poster gets no more circles than its budget" {
   poster = Poster(Example.fish.marks(), 100, :loose, Scheme.orchard.paints())
   restored = Stored { ..stored_form(poster), budget: 50 }.to_poster()
@@ -51,6 +67,7 @@ test "a poster from before own work was tracked opens, and counts as that unless
   stored = json.decode<Stored>(old_dab.utf8_lossy())
   poster = stored.to_poster() else panic("it opens")
   expect poster.foam.circles() == [Circle { x: 40000, y: 40000, radius: 443 }]
-  expect poster.holds_own_work
+  expect poster.holds_own_work and not poster.hidden.has_paint()
+  expect poster.layout == Layout { size: :square, orientation: :portrait, margin: 0 }
   expect Stored { ..stored, paint: [], circles: [] }.to_poster()?.holds_own_work == some(false)
 }
