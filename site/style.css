@@ -18,10 +18,12 @@ html, body { margin: 0; background: var(--desk) }
 /* The sheet is as large as the window's height allows, with a panel on each side. */
 .app {
   --panel: 15rem;
+  --tallest: calc(100dvh - 7.5rem);
   display: grid;
   grid-template:
     "header header header" auto
-    "tools sheet settings" 1fr / var(--panel) minmax(0, max(24rem, 100dvh - 7.5rem)) var(--panel);
+    "tools sheet settings" auto
+    "tools sheet print" 1fr / var(--panel) minmax(0, max(24rem, var(--tallest))) var(--panel);
   gap: 0 1.5rem;
   justify-content: center;
   align-items: start;
@@ -39,7 +41,9 @@ h1 { margin: 0 auto 0 0; font-size: 1.35rem; font-weight: 800; letter-spacing: -
 
 .sheet {
   position: relative;
-  aspect-ratio: 1;
+  width: min(100%, var(--tallest) * var(--shape));
+  aspect-ratio: var(--shape);
+  margin-inline: auto;
   box-shadow: 0 0 0 1px var(--line), 0 14px 34px -14px rgb(20 16 40 / 0.55);
   cursor: crosshair;
   touch-action: none;
@@ -51,6 +55,8 @@ h1 { margin: 0 auto 0 0; font-size: 1.35rem; font-weight: 800; letter-spacing: -
 .shape { stroke-width: 1; stroke-linejoin: round }
 .cursor { fill: none; stroke: white; stroke-width: 1.5; filter: drop-shadow(0 0 1px black) }
 .burst { fill: none; opacity: 0; transform-box: fill-box; transform-origin: center; animation: burst 450ms ease-out }
+.margin rect { fill: none; stroke: rgb(255 255 255 / 0.45); stroke-dasharray: 4; vector-effect: non-scaling-stroke }
+.margin rect + rect { stroke: rgb(0 0 0 / 0.4); stroke-dashoffset: 4 }
 .ground { opacity: 0.35 }
 .wet { opacity: 0; animation: dry 1.4s cubic-bezier(0.1, 0.7, 0.4, 1) }
 
@@ -118,27 +124,39 @@ h1 { margin: 0 auto 0 0; font-size: 1.35rem; font-weight: 800; letter-spacing: -
 .settings section, .toolbox section { display: grid; gap: 0.5rem }
 .settings p { margin: 0; font-size: 0.8125rem; line-height: 1.35; color: var(--quiet) }
 .settings .count b { font-size: 2.25rem; line-height: 1; letter-spacing: -0.03em; color: var(--strong) }
+.spare { min-height: 2lh }
 .room { display: grid; font-size: 0.8125rem; line-height: 1.35 }
 .room::before { content: attr(data-for); visibility: hidden }
-.room::before, .too-small { grid-area: 1 / 1 }
+.room::before, .room > p { grid-area: 1 / 1 }
 .coverage { display: grid; gap: 0.2rem; margin: 0 -0.5rem -0.5rem; padding: 0.35rem 0.5rem; border-radius: var(--radius) }
 .coverage.short { background: var(--caution) }
 .coverage.short p { color: var(--strong) }
-.settings .segmented { display: flex; width: 100% }
-.settings .segmented button { flex: 1; padding-inline: 0.4rem }
+.panel .segmented { display: flex; width: 100% }
+.panel .segmented button { flex: 1; padding-inline: 0.4rem }
 .panel h2 { margin: 0; font: 500 0.875rem var(--font-sans) }
 .pictures { display: grid; grid-template-columns: 1fr 1fr; gap: 0.5rem }
 .pictures button { padding-inline: 0.25rem }
 
+.print { grid-area: print; gap: 0.6rem; margin-top: 0.75rem; padding-block: 0.75rem }
+.size { display: flex; align-items: center; gap: 0.6rem; white-space: nowrap }
+.size select { flex: 1; min-width: 0; margin: 0 }
+.kept { margin: 0; color: var(--strong) }
+
 .help { max-width: min(32rem, 100vw - 1.5rem) }
-.help h2 { margin: 0; font: 800 1.1rem var(--font-heading) }
+.help h2 { margin: 0; outline: none; font: 800 1.1rem var(--font-heading) }
 .help p { margin: 0.4rem 0 1rem; color: inherit }
 .help .shortcuts { margin-bottom: 1rem }
+
+/* In a low window, the sheet stays whole while the panels scroll. */
+@media (width > 62rem) {
+  .app > main { position: sticky; top: 0.75rem }
+}
 
 /* On a narrow screen the panels go under the sheet. */
 @media (max-width: 62rem) {
   .app {
-    grid-template: "header header" "sheet sheet" "tools settings" / 1fr 1fr;
+    --tallest: calc(100svh - 5rem);
+    grid-template: "header header" "sheet sheet" "tools settings" "print settings" 1fr / 1fr 1fr;
     gap: 0 1rem;
     max-width: max(36rem, 72dvh);
     margin: 0 auto;
@@ -159,17 +177,23 @@ h1 { margin: 0 auto 0 0; font-size: 1.35rem; font-weight: 800; letter-spacing: -
   html { scroll-padding-bottom: 5.5rem }
 }
 
-/* A press goes through the warning to the sheet, but not to a tool that it hides. */
-@media (max-width: 36rem) and (orientation: portrait) {
-  .coverage { pointer-events: auto }
-}
-
 @media (max-width: 36rem) {
-  .app { grid-template: "header" "sheet" "tools" "settings" / minmax(0, 1fr) }
+  .app { --tallest: calc(100svh - 7.25rem); grid-template: "header" "sheet" "tools" "settings" "print" / minmax(0, 1fr) }
   .app > header { flex-wrap: wrap; height: auto; padding: 0.6rem 0 }
   .actions { width: 100%; gap: 0.2rem }
   .actions > :not(.icon) { padding-inline: 0.55rem; font-size: 0.875rem }
   .actions .primary svg { display: none }
   .actions > :nth-child(3) { margin-right: auto }
   .toolbox { margin-bottom: 0.75rem }
+}
+
+/* Upright, the sheet leaves room for the four tools. It only grows taller than a square would be
+   where there's room for the warning below them too. */
+@media (max-width: 62rem) and (orientation: portrait) {
+  .app { --tallest: clamp(100svh - 20rem, 100vw - 1.5rem, 100svh - 15.5rem) }
+}
+
+/* A press goes through the warning to the sheet, but not to a tool that it hides. */
+@media (max-width: 36rem) and (orientation: portrait) {
+  .coverage { pointer-events: auto }
 }

@@ -6,6 +6,7 @@ import ./commands
 import ./downloads
 import ./hand
 import ./help { Help }
+import ./print_panel { PrintPanel }
 import ./settings_panel { Settings }
 import ./sheet { Sheet }
 import ./studio
@@ -32,6 +33,7 @@ view Page() {
     </main>
     <Toolbox/>
     <Settings/>
+    <PrintPanel/>
     if commands.shows_help { <Help on.close={commands.show_help(false)}/> }
     <dialog.ConfirmDialog/>
     <toasts.ToastList/>

@@ -157,8 +157,18 @@ test "the help opens and closes" {
   tab.press("?")
   expect tab.is_visible("How it works")
   expect tab.has_text(css(".help"), "popping is best left until the painting is done")
+  expect tab.has_text(css(".help"), "Paint that no longer fits is hidden and kept")
   tab.click("Got it")
   expect not tab.is_visible("How it works")
+}
+
+test "the help opens at its beginning, though it's longer than the window" {
+  tab = open_tab("/")
+  tab.resize(390, 664)
+  tab.click("Help")
+  expect tab.bounding_box(css(".help h2", text: "How it works")).y > 0.0
+  tab.press("escape")
+  expect tab.is_focused("Help")
 }
 
 test "the shortcuts still work after a slider has been used" {

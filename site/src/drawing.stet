@@ -1,7 +1,9 @@
 // The pieces of the picture, as SVG.
+import ./area { Area }
 import ./circle { Circle, in_cells }
 import ./foam { Bubble }
 import ./ground { Ground, bare, pot_count }
+import ./layout { Frame }
 import ./marks { Mark }
 import ./paints { Paints }
 import ./runs { path_of_pot, runs_of }
@@ -39,6 +41,22 @@ pub view PaintedGround(ground: Frozen<Ground>, paints: Paints) {
   for pot in 1..=pot_count {
     <path d={path_of_pot(runs, pot)} fill={paints.color(pot)}/>
   }
+}
+
+// Its dashes are light and dark by turns, so that it shows on any paper.
+pub view MarginLine(frame: Frame) {
+  <g class="margin">
+    for _ in 0..2 {
+      <rect x={frame.x} y={frame.y} width={frame.width} height={frame.height}/>
+    }
+  </g>
+}
+
+// An inner <svg> cuts off what's drawn beyond it.
+pub view CutTo(area: Area, children: view()) {
+  (x, y, width, height) = (area.left, area.top, area.width(), area.height())
+
+  <svg x={x} y={y} width={width} height={height} viewBox="{x} {y} {width} {height}">children()</svg>
 }
 
 pub view MarkPicture(mark: Mark, paints: Paints) {

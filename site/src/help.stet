@@ -4,7 +4,8 @@ import ./commands
 
 pub view Help(on.close) {
   <dialog.Dialog class="help" aria-label="Help" on.close={on.close()}>
-    <h2>"How it works"</h2>
+    // The help is longer than most windows, and would open at its end if the button had the focus.
+    <h2 tabindex="-1" autofocus>"How it works"</h2>
     <p>
       "The largest bubbles go along the middle of each shape, and smaller ones fill the gaps. "
       "Corners, and borders between colors, get more than their share."
@@ -14,6 +15,16 @@ pub view Help(on.close) {
       "any other. Painting on a shape packs it afresh, and a mark anywhere frees that fifth again "
       "by dropping small bubbles, refills among them. So popping is best left until the painting "
       "is done."
+    </p>
+    <h2>"Printing"</h2>
+    <p>
+      "Print size chooses the paper, and Portrait or Landscape turns it. Square is 16 × 16 in. "
+      "Margin keeps paint and bubbles that far from the paper's edges. Its faint line is never "
+      "saved. Saved files show the whole paper, and open at its true size."
+    </p>
+    <p>
+      "When you change these, the design stays centered, and is never stretched or turned. Paint "
+      "that no longer fits is hidden and kept, and comes back when there's room for it again."
     </p>
     <h2>"Keys"</h2>
     <p>

@@ -7,7 +7,7 @@ import ./circle { cell_ticks }
 const tenths_per_mm = 10
 
 pub table PrintSize | label: Str            | short: Int | long: Int {
-  square            | "Square (16 × 16 in)" | 4064       | 4064
+  square            | "Square" | 4064       | 4064
   a4                | "A4"                  | 2100       | 2970
   a3                | "A3"                  | 2970       | 4200
   a2                | "A2"                  | 4200       | 5940
@@ -72,4 +72,20 @@ pub fn Layout.usable(self) -> Area {
 // How many whole cells fit between the middle of a side of this length and the margin at its end.
 fn Layout.cells_to_margin(self, side: Int) -> Int {
   (side - 2 * @margin * tenths_per_mm) * square_cells / (2 * @size.short)
+}
+
+// A rectangle that's measured in cells, and whose sides may fall between them.
+pub data Frame { x: F64, y: F64, width: F64, height: F64 }
+
+// The whole paper, whose ends may have a sliver of a cell beyond the sheet.
+pub fn Layout.paper(self) -> Frame { Layout { ..self, margin: 0 }.within_margin() }
+
+pub fn Layout.within_margin(self) -> Frame {
+  (width, height) = (@cells_between_margins(@width()), @cells_between_margins(@height()))
+  middle = F64(square_cells) / 2.0
+  Frame { x: middle - width / 2.0, y: middle - height / 2.0, width, height }
+}
+
+fn Layout.cells_between_margins(self, side: Int) -> F64 {
+  F64((side - 2 * @margin * tenths_per_mm) * square_cells) / F64(@size.short)
 }

@@ -1,4 +1,5 @@
-// Steps and questions for the page's tests. Places and sizes are in cells.
+// Steps and questions for the page's tests. Places and sizes are in cells, from the top left of the
+// sheet as it then is.
 import test_tabs { BrowserTab, css, open_tab }
 
 pub fn blank_tab() -> BrowserTab {
@@ -9,9 +10,28 @@ pub fn blank_tab() -> BrowserTab {
 
 pub fn tally(tab: BrowserTab) -> Text { tab.texts(css(".count")).join("") }
 
+// The paper's left, top, width and height, as the drawing has them. The sheet's first cell is the
+// first whole one on it.
+fn view_box(tab: BrowserTab) -> List<F64> {
+  text = tab.attribute(css(".overlay"), "viewBox") else panic("the sheet has a view box")
+  text.words().list().filter_map(word => word.to_float())
+}
+
+pub fn sheet_cells(tab: BrowserTab) -> (F64, F64) {
+  paper = view_box(tab)
+  ((paper[0] + paper[2]).floor() - paper[0].ceil(), (paper[1] + paper[3]).floor() - paper[1].ceil())
+}
+
+// Where a place is, in pixels from the paper's top left.
+pub fn pixels_to(tab: BrowserTab, x: Int, y: Int) -> (F64, F64) {
+  paper = view_box(tab)
+  scale = tab.bounding_box(css(".sheet")).width / paper[2]
+  ((paper[0].ceil() - paper[0] + F64(x)) * scale, (paper[1].ceil() - paper[1] + F64(y)) * scale)
+}
+
 pub fn point_at(tab: BrowserTab, x: Int, y: Int) {
-  scale = tab.bounding_box(css(".sheet")).width / 800.0
-  tab.point_at(css(".sheet"), F64(x) * scale, F64(y) * scale)
+  (across, down) = pixels_to(tab, x, y)
+  tab.point_at(css(".sheet"), across, down)
 }
 
 // Presses at the first place and moves through the rest, without letting go.
@@ -53,7 +73,18 @@ pub fn drawn(tab: BrowserTab, rank: Int) -> Drawn {
     else panic("a bubble has a center and a radius")
 
   // A page writes a color with its opacity, as #rrggbbaa.
-  Drawn { x, y, radius, color: (tab.attribute(target, "fill") else "").first_bytes(7) }
+  (paper, color) = (view_box(tab), (tab.attribute(target, "fill") else "").first_bytes(7))
+  Drawn { x: to_tick(x - paper[0].ceil()), y: to_tick(y - paper[1].ceil()), radius, color }
+}
+
+pub fn to_tick(cells: F64) -> F64 { (cells * 100.0).round() / 100.0 }
+
+pub fn all_drawn(tab: BrowserTab) -> List<Drawn> {
+  List.filled_by(bubble_count(tab), i => drawn(tab, i + 1))
+}
+
+pub fn click_bubble(tab: BrowserTab, bubble: Drawn) {
+  drag_along(tab, [(bubble.x.round().to_int_clamped(), bubble.y.round().to_int_clamped())])
 }
 
 // The pointer lands on whole pixels and paint on whole cells, so this allows two cells.

@@ -2,12 +2,23 @@
 import ./detail { Detail }
 import ./examples { Example }
 import ./poster { least_budget, most_budget }
+import ./slider { Slider }
 import ./studio
 
 pub view Settings() {
   <aside class="panel settings" aria-label="Bubbles">
     <Tally/>
-    <BudgetSlider/>
+    <section>
+      <Slider
+        label="Budget"
+        setting={studio.current.foam.budget}
+        least={least_budget}
+        most={most_budget}
+        step={50}
+        on.settle={studio.set_budget(value)}
+      />
+      <p class="spare">{spare_in_words()}</p>
+    </section>
     <section>
       <h2>"Detail at borders and corners"</h2>
       <div class="segmented" role="group" aria-label="Detail">
@@ -74,38 +85,6 @@ view Coverage() {
       if @is_short { <p class="too-small">{@warning}</p> }
     </div>
   </div>
-}
-
-// Refilling takes a moment, so it waits until the slider is let go. Its number keeps up meanwhile.
-view BudgetSlider() {
-  var dragged_to: Int? = none
-  live budget = @dragged_to else studio.current.foam.budget
-
-  fn let_go(at: Int) {
-    @dragged_to = none
-    studio.set_budget(at.clamp(least_budget, most_budget))
-  }
-
-  // A browser sends no change if a drag ends where it began, or is interrupted.
-  <section>
-    <label class="slider">
-      <span>"Budget" <b aria-hidden="true">{@budget.with_commas()}</b></span>
-      <input
-        type="range"
-        aria-label="Budget"
-        min={least_budget}
-        max={most_budget}
-        step="50"
-        value={@budget}
-        on.input={@dragged_to = value}
-        on.change={let_go(value)}
-        on.pointerup={if @dragged_to is some(at) { let_go(at) }}
-        on.pointercancel={@dragged_to = none}
-        on.blur={@dragged_to = none}
-      />
-    </label>
-    <p class="spare">{spare_in_words()}</p>
-  </section>
 }
 
 fn spare_in_words() -> Text {

@@ -1,6 +1,6 @@
 // The sheet that's painted on.
 import ./area { square_cells }
-import ./drawing { Bubbles, MarkPicture, PaintedGround, Ring }
+import ./drawing { Bubbles, CutTo, MarginLine, MarkPicture, PaintedGround, Ring }
 import ./hand
 import ./point { Point }
 import ./studio
@@ -8,7 +8,8 @@ import ./studio
 // How many cells an arrow key moves the tool by. With Shift it's few enough to reach any bubble.
 const key_step = 20.0
 const fine_key_step = 1.0
-const sheet_side = F64(square_cells)
+
+live paper = studio.current.layout.paper()
 
 // Where the tool is, while it's over the sheet.
 var cursor: Point? = none
@@ -18,7 +19,10 @@ var cursor: Point? = none
 var holder: Int? = none
 
 fn point_of(event: PointerEvent) -> Point {
-  Point { x: event.x / event.width, y: event.y / event.height } * sheet_side
+  Point {
+    x: @paper.x + event.x / event.width * @paper.width,
+    y: @paper.y + event.y / event.height * @paper.height,
+  }
 }
 
 fn is_intruding(event: PointerEvent) -> Bool { hand.mark is not none and @holder != event.id }
@@ -58,17 +62,22 @@ fn press_key(event: KeyEvent) {
   event.prevent_default()
 }
 
+// Undo or another tab may have made the sheet smaller since the tool was last moved.
 fn cursor_or_middle() -> Point {
-  @cursor else Point { x: sheet_side / 2.0, y: sheet_side / 2.0 }
+  middle = F64(square_cells) / 2.0
+  nearest_on_sheet(@cursor else Point { x: middle, y: middle })
+}
+
+fn nearest_on_sheet(point: Point) -> Point {
+  cells = studio.current.layout.sheet()
+  Point {
+    x: point.x.clamp(F64(cells.left), F64(cells.right)),
+    y: point.y.clamp(F64(cells.top), F64(cells.bottom)),
+  }
 }
 
 fn nudge(across: F64, down: F64) {
-  from = cursor_or_middle()
-  to = Point {
-    x: (from.x + across).clamp(0.0, sheet_side),
-    y: (from.y + down).clamp(0.0, sheet_side),
-  }
-
+  to = nearest_on_sheet(cursor_or_middle() + Point { x: across, y: down })
   @cursor = to
   hand.drag(to, false)
 }
@@ -87,6 +96,7 @@ fn lose_focus() {
 
 pub view Sheet() {
   live paints = studio.current.paints
+  live usable = studio.current.layout.usable()
   live is_blank = studio.current.foam.bubbles.is_empty()
 
   <div
@@ -95,6 +105,7 @@ pub view Sheet() {
     aria-label="The sheet. Arrows move the tool, finely with Shift. Space puts it down and lifts it."
     tabindex="0"
     style.background-color={@paints.paper}
+    style.--shape={@paper.width / @paper.height}
     on.keydown={press_key(event)}
     on.blur={lose_focus()}
     on.pointerdown={press_pointer(event)}
@@ -109,11 +120,20 @@ pub view Sheet() {
       </Layer>
     }
     <Layer class="wet" key={studio.wet.serial}>
-      for i, mark in studio.wet.marks key i { <MarkPicture mark={mark} paints={@paints}/> }
+      <CutTo area={@usable}>
+        <CutTo area={studio.wet.area}>
+          for i, mark in studio.wet.marks key i { <MarkPicture mark={mark} paints={@paints}/> }
+        </CutTo>
+      </CutTo>
     </Layer>
     <Layer><Bubbles bubbles={studio.current.foam.bubbles} paints={@paints}/></Layer>
     <Layer class="overlay">
-      if hand.mark is some(mark) { <MarkPicture mark={mark} paints={@paints}/> }
+      if studio.current.layout.margin > 0 {
+        <MarginLine frame={studio.current.layout.within_margin()}/>
+      }
+      if hand.mark is some(mark) {
+        <CutTo area={@usable}><MarkPicture mark={mark} paints={@paints}/></CutTo>
+      }
       if studio.bursting is some(bubble) {
         <Ring
           class="burst"
@@ -132,7 +152,9 @@ pub view Sheet() {
 
 // Each layer is an <svg> of its own, so that moving the brush doesn't repaint every bubble.
 view Layer(children: view(), ...svg) {
-  <svg viewBox="0 0 {square_cells} {square_cells}" aria-hidden="true" ...>children()</svg>
+  <svg viewBox="{@paper.x} {@paper.y} {@paper.width} {@paper.height}" aria-hidden="true" ...>
+    children()
+  </svg>
 }
 
 view Cursor(at: Point) {

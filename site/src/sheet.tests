@@ -1,6 +1,6 @@
 import test_tabs { BrowserTab, css, open_blank_tab, open_tab }
 import ./page_helpers {
-  blank_tab, bubble_count, drag_along, drawn, hold_along, point_at, saved_circles,
+  blank_tab, bubble_count, drag_along, drawn, hold_along, pixels_to, point_at, saved_circles,
 }
 
 with test_tabs
@@ -140,4 +140,105 @@ test "the header's buttons fit a small phone" {
   tab.visit("/")
   save = tab.bounding_box("Save SVG")
   expect save.x + save.width <= 340.0
+}
+
+// Phones either way up, a tablet, a laptop and a low window.
+const windows = [
+  (340, 600), (375, 553), (390, 664), (568, 320), (844, 390), (768, 1024), (1280, 800), (1100, 420),
+]
+
+test "the sheet has the paper's shape and fits the window, and upright so do the four tools" {
+  set_time_limit(5m)
+  tab = open_blank_tab()
+  tab.add_touch_screen()
+  tab.visit("/")
+
+  // Another tab makes the changes, so that this one isn't scrolled.
+  other = open_tab("/")
+  for (size, turned, shape) in [
+    ("Square", "Portrait", 1.0),
+    ("24 × 36 in", "Portrait", 24.0 / 36.0),
+    ("A3", "Landscape", 420.0 / 297.0),
+  ] {
+    other.type("Print size", size)
+    other.click(turned)
+    for (width, height) in windows {
+      tab.resize(width, height)
+      (sheet, tools) = (tab.bounding_box(css(".sheet")), tab.bounding_box(css(".tools")))
+      expect (sheet.width / sheet.height).is_near(shape, 0.001) and sheet.height > 200.0
+      expect sheet.y >= 0.0 and sheet.y + sheet.height <= F64(height)
+      expect not tab.overflows_horizontally(css("html"))
+      if height > width { expect tools.y + tools.height <= F64(height) }
+    }
+  }
+}
+
+test "the foot of the longest sheet can be painted and popped by mouse, keys and touch" {
+  set_time_limit(3m)
+  tab = open_blank_tab()
+  tab.add_touch_screen()
+  tab.resize(1280, 800)
+  tab.visit("/")
+  tab.type("Print size", "24 × 36 in")
+  tab.click("Blank sheet")
+  tab.type("Brush size", "100")
+  for way in ["mouse", "keys", "touch"] {
+    match way {
+      "mouse" => drag_along(tab, [(400, 1140)])
+      "keys" => {
+        tab.focus(css(".sheet"))
+        for _ in 0..27 { tab.press("down") }
+        for _ in 0..2 { tab.press("space") }
+      }
+      else => {
+        (x, y) = pixels_to(tab, 400, 1140)
+        tab.finger_down(css(".sheet"), x, y)
+        tab.finger_up()
+      }
+    }
+
+    expect bubble_count(tab) == 1 and drawn(tab, 1).is_about(400, 1140, 50)
+    tab.click("Pop")
+    drag_along(tab, [(400, 1140)])
+    expect bubble_count(tab) > 1
+    for button in ["Undo", "Undo", "Brush"] { tab.click(button) }
+  }
+}
+
+test "the keys stop at the sheet's corners, and stay on it when Undo makes it smaller" {
+  tab = blank_tab()
+  tab.type("Print size", "24 × 36 in")
+  tab.click("Landscape")
+  tab.focus(css(".sheet"))
+  for (keys, x, y) in [(["left", "up"], "-200", "0"), (["right", "down"], "1000", "800")] {
+    for _ in 0..61 {
+      for key in keys { tab.press(key) }
+    }
+
+    expect tab.attribute(css(".cursor"), "cx") == x and tab.attribute(css(".cursor"), "cy") == y
+  }
+
+  for key in ["ctrl+z", "space", "space"] { tab.press(key) }
+  expect drawn(tab, 1).x > 765.0
+}
+
+test "a line shows the margin, and a stroke is cut off at the usable cells" {
+  set_time_limit(2m)
+  tab = blank_tab()
+  tab.type("Print size", "A4")
+  expect tab.count(css(".margin")) == 0
+  tab.type("Margin", "10")
+
+  // The line is a pixel wide, and its box may take that in.
+  (sheet, line) = (tab.bounding_box(css(".sheet")), tab.bounding_box(css(".margin")))
+  gaps = [
+    line.x - sheet.x,
+    line.y - sheet.y,
+    sheet.x + sheet.width - line.x - line.width,
+    sheet.y + sheet.height - line.y - line.height,
+  ]
+  expect gaps.all(gap => gap.is_near(sheet.width * 10.0 / 210.0, 0.6))
+
+  hold_along(tab, [(0, 100), (300, 100)])
+  expect tab.attribute(css(".overlay svg:has(.stroke)"), "viewBox") == "39 -127 722 1054"
 }

@@ -2,9 +2,11 @@
 import storage
 import extra/undo
 import widgets/dialog
+import ./area { Area, everywhere, square_sheet }
 import ./detail { Detail }
 import ./examples { Example }
 import ./foam { Bubble }
+import ./layout { Layout }
 import ./marks { Mark }
 import ./paints { Paints, Scheme }
 import ./poster { Budget, Poster }
@@ -25,11 +27,13 @@ pub live can_undo = @history.can_undo()
 pub live can_redo = @history.can_redo()
 
 // The newest marks show as wet paint while their bubbles grow. A new serial starts that afresh.
-pub data WetPaint { serial: Int, marks: List<Mark> }
+// They were cut off at the edge of `area`, as an example is at the square's.
+pub data WetPaint { serial: Int, marks: List<Mark>, area: Area }
 
 pub var wet = WetPaint {
   serial: 0,
   marks: if @slot.value is none { Example.fish.marks() } else { [] },
+  area: square_sheet,
 }
 
 // The bubble that was last popped, while it bursts.
@@ -66,8 +70,8 @@ fn follow_other_tab() {
   show_wet([])
 }
 
-fn show_wet(take marks: List<Mark>) {
-  @wet = WetPaint { serial: @wet.serial + 1, marks }
+fn show_wet(take marks: List<Mark>, area: Area = everywhere) {
+  @wet = WetPaint { serial: @wet.serial + 1, marks, area }
   @bursting = none
 }
 
@@ -95,6 +99,12 @@ pub fn set_detail(detail: Detail) {
   if detail != @current.detail { change_to(@current.with_detail(detail)) }
 }
 
+pub fn set_layout(layout: Layout) {
+  if layout == @current.layout { return }
+  change_to(@current.with_layout(layout))
+  show_wet([])
+}
+
 pub fn set_paints(take paints: Paints) { change_to(Poster { ..@current, paints }) }
 
 // Puts another picture on the sheet, and keeps the settings. Own work goes only with a yes.
@@ -119,8 +129,10 @@ pub action start_from(marks: List<Mark>) {
 }
 
 fn replace_with(marks: [Mark]) {
-  take_step(Poster(marks, @current.foam.budget, @current.detail, @current.paints))
-  show_wet(marks)
+  take_step(
+    Poster(marks, @current.foam.budget, @current.detail, @current.paints, layout: @current.layout)
+  )
+  show_wet(marks, area: square_sheet)
 }
 
 pub fn step_back() {
