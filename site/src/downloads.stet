@@ -13,7 +13,7 @@ const pixels_per_cell = 4
 pub live has_bubbles = not studio.current.foam.bubbles.is_empty()
 
 pub fn save_svg() {
-  text = svg_of(studio.current.foam.bubbles, studio.current.paints)
+  text = svg_of(studio.current.foam.bubbles, studio.current.paints, studio.current.layout)
   Files.download(File([text], "bubbles.svg", type: "image/svg+xml"))
 }
 

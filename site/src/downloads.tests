@@ -1,5 +1,6 @@
 import test_tabs { BrowserTab, becomes_true, open_tab }
-import ./page_helpers { blank_tab, drawn }
+import ./helpers { read_svg }
+import ./page_helpers { blank_tab, drag_along, drawn, saved_svg }
 import ./png_helpers { Picture, read_png }
 
 with test_tabs
@@ -18,6 +19,35 @@ test "the SVG has the bubbles that are on the sheet, in their present colors" {
       "  <circle cx=\"{it.x}\" cy=\"{it.y}\" r=\"{it.radius}\" fill=\"{it.color}\"/>"
     )
   }
+}
+
+test "a dab in the middle prints in the middle, and grows with the paper" {
+  set_time_limit(2m)
+  tab = blank_tab()
+  tab.type("Print size", "A3")
+  tab.type("Brush size", "100")
+  drag_along(tab, [(400, 565)])
+  for (size, width, height, least, most) in [
+    ("A3", 297.0, 420.0, 36.0, 37.2),
+    ("A2", 420.0, 594.0, 51.0, 52.5),
+  ] {
+    tab.type("Print size", size)
+    file = read_svg(saved_svg(tab))
+    [dab] = file.circles else panic("there's one circle")
+    expect file.width == width and file.height == height and least <= 2.0 * dab.radius <= most
+    expect (dab.center.x - width / 2.0).hypot(dab.center.y - height / 2.0) <= 1.0
+  }
+}
+
+test "the SVG shows the margin as bare paper, with no line" {
+  tab = open_tab("/")
+  for button in ["Sunset sail", "Landscape"] { tab.click(button) }
+  tab.type("Print size", "A4")
+  tab.type("Margin", "10")
+  file = read_svg(saved_svg(tab))
+  gaps = file.circles.map(it => min(it.center.y, 210.0 - it.center.y) - it.radius)
+  expect file.width == 297.0 and file.height == 210.0 and file.circles.size == 800
+  expect gaps.all(gap => gap >= 10.0) and gaps.any(gap => gap < 10.5)
 }
 
 test "a blank sheet can't be saved" {

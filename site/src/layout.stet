@@ -51,6 +51,10 @@ pub spec fn clears_margin(layout: Layout, x: Int, y: Int) -> Bool {
     and (y - 40_000).abs() * short + 80_000 * margin <= 40_000 * layout.height()
 }
 
+pub fn Layout.millimeters(self) -> (F64, F64) {
+  (F64(@width()) / F64(tenths_per_mm), F64(@height()) / F64(tenths_per_mm))
+}
+
 // The cells that are wholly on the paper.
 pub fn Layout.sheet(self) -> Area { Layout { ..self, margin: 0 }.usable() }
 
