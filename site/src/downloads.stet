@@ -4,11 +4,10 @@ import math { tau }
 import widgets/toasts
 import ./area { square_cells }
 import ./circle { in_cells }
+import ./png_file { with_resolution }
 import ./poster { Poster }
 import ./studio
 import ./svg_file { svg_of }
-
-const pixels_per_cell = 4
 
 pub live has_bubbles = not studio.current.foam.bubbles.is_empty()
 
@@ -20,20 +19,34 @@ pub fn save_svg() {
 pub action save_png() {
   skip if running
 
-  picture = await canvas_of(studio.current).convert_to_blob() catch _ {
+  png = await png_of(studio.current) else {
     toasts.show("This browser couldn't make a PNG. Try saving an SVG.", kind: :error)
     return
   }
 
-  Files.download(File([picture], "bubbles.png", type: "image/png"))
+  Files.download(Files.from_bytes("bubbles.png", "image/png", png))
 }
 
-fn canvas_of(poster: Poster) -> OffscreenCanvas {
-  canvas = OffscreenCanvas(square_cells * pixels_per_cell, square_cells * pixels_per_cell)
-  pen = canvas.get_context("2d") else panic("a new canvas has a 2D context")
-  pen.scale(pixels_per_cell, pixels_per_cell)
+fn png_of(take poster: Poster) -> List<u8>? {
+  canvas = try canvas_of(poster)
+  picture = await canvas.convert_to_blob() catch _ { return none }
+  png = try await Files.read_bytes(File([picture], "bubbles.png"))
+  with_resolution(png, poster.layout.size.pixels_per_inch)
+}
+
+// This is none if the browser has no room for so large a canvas.
+fn canvas_of(poster: Poster) -> OffscreenCanvas? {
+  (width, height) = poster.layout.pixels()
+  canvas = OffscreenCanvas(width, height)
+  pen = try canvas.get_context("2d")
   pen.fill_style = "{poster.paints.paper}"
-  pen.fill_rect(0, 0, square_cells, square_cells)
+  pen.fill_rect(0, 0, width, height)
+
+  // The sides were rounded, so the design is centered at its true scale, and not stretched to them.
+  scale = poster.layout.pixels_per_cell()
+  pen.translate(F64(width) / 2.0, F64(height) / 2.0)
+  pen.scale(scale, scale)
+  pen.translate(-square_cells / 2, -square_cells / 2)
   for bubble in poster.foam.bubbles {
     circle = bubble.circle
     pen.fill_style = "{poster.paints.color(bubble.pot)}"

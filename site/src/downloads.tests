@@ -1,7 +1,7 @@
 import test_tabs { BrowserTab, becomes_true, open_tab }
-import ./helpers { read_svg }
-import ./page_helpers { blank_tab, drag_along, drawn, saved_svg }
-import ./png_helpers { Picture, read_png }
+import ./helpers { attribute, read_svg }
+import ./page_helpers { Drawn, blank_tab, drag_along, drawn, saved_svg }
+import ./png_helpers { Picture, measures_of, read_png }
 
 with test_tabs
 
@@ -55,10 +55,32 @@ test "a blank sheet can't be saved" {
   expect tab.is_disabled("Save SVG") and tab.is_disabled("Save PNG")
 }
 
-fn saved_png(tab: BrowserTab) -> Picture {
+fn saved_png(tab: BrowserTab) -> List<u8> {
+  count = tab.downloads().size
   tab.click("Save PNG")
-  expect becomes_true(10s, () => tab.downloads().size == 1)
-  read_png(tab.downloads()[0].body)
+  expect becomes_true(10s, () => tab.downloads().size == count + 1)
+  tab.downloads()[count].body
+}
+
+test "each size's PNG has its own number of pixels, and records its resolution" {
+  set_time_limit(3m)
+  tab = open_tab("/")
+  tab.type("Budget", "50")
+  for (size, width, height, per_meter) in [
+    ("Square", 3200, 3200, 7874),
+    ("A4", 2480, 3508, 11_811),
+    ("A3", 3508, 4961, 11_811),
+    ("A2", 3307, 4677, 7874),
+    ("Letter", 2550, 3300, 11_811),
+    ("18 × 24 in", 3600, 4800, 7874),
+    ("24 × 36 in", 4800, 7200, 7874),
+  ] {
+    tab.type("Print size", size)
+    expect measures_of(saved_png(tab)) == [width, height, per_meter, per_meter]
+  }
+
+  tab.click("Landscape")
+  expect measures_of(saved_png(tab)) == [7200, 4800, 7874, 7874]
 }
 
 // A color such as "#1d2b24", as an opaque pixel.
@@ -74,20 +96,56 @@ test "the PNG is 3,200 pixels square, and shows the sheet's bubbles on its paper
   tab = open_tab("/")
   tab.type("Budget", "200")
   tab.click("Orchard")
-  picture = saved_png(tab)
+  picture = read_png(saved_png(tab))
   expect picture.width == 3200 and picture.height == 3200
+  bubbles = List.filled_by(160, i => drawn(tab, i + 1))
+  expect_to_show(picture, "#1d2b24", bubbles.map(it => Drawn {
+    ..it,
+    x: it.x * 4.0,
+    y: it.y * 4.0,
+    radius: it.radius * 4.0,
+  }))
+}
+
+test "on a turned sheet with a margin, the PNG has its circles where the SVG does" {
+  set_time_limit(3m)
+  tab = open_tab("/")
+  tab.type("Budget", "200")
+  tab.type("Print size", "A4")
+  tab.click("Landscape")
+  tab.type("Margin", "10")
+  drag_along(tab, [(0, 0), (1130, 800)])
+  (picture, svg) = (read_png(saved_png(tab)), saved_svg(tab))
+
+  // The PNG's sides are rounded, so places are measured from the middle of the paper.
+  scale = 300.0 / 25.4
+  var circles = List<Drawn>()
+  for i, circle in read_svg(svg).circles {
+    circles.push(Drawn {
+      x: 1754.0 + (circle.center.x - 148.5) * scale,
+      y: 1240.0 + (circle.center.y - 105.0) * scale,
+      radius: circle.radius * scale,
+      color: attribute(svg.lines()[i + 1], "fill"),
+    })
+  }
+
+  expect picture.width == 3508 and picture.height == 2480 and circles.size == 160
+  expect_to_show(picture, "#14172e", circles)
+}
+
+// The circles are measured in pixels.
+fn expect_to_show(picture: Picture, paper: Str, circles: [Drawn]) {
+  (width, height) = (picture.width, picture.height)
 
   // A pixel that's on a rim isn't judged, and is left as 0 here.
-  var expected = List.filled(3200 * 3200, pixel_of("#1d2b24"))
-  for rank in 1..=160 {
-    bubble = drawn(tab, rank)
-    (x, y, radius, color) =
-      (bubble.x * 4.0, bubble.y * 4.0, bubble.radius * 4.0, pixel_of(bubble.color))
-    for row in pixel_at(y - radius - 2.0)..=pixel_at(y + radius + 2.0) {
-      for column in pixel_at(x - radius - 2.0)..=pixel_at(x + radius + 2.0) {
+  var expected = List.filled(width * height, pixel_of(paper))
+  for circle in circles {
+    (x, y, radius, color) = (circle.x, circle.y, circle.radius, pixel_of(circle.color))
+    for row in pixel_at(y - radius - 2.0, height)..=pixel_at(y + radius + 2.0, height) {
+      for column in pixel_at(x - radius - 2.0, width)..=pixel_at(x + radius + 2.0, width) {
         outside = (F64(column) + 0.5 - x).hypot(F64(row) + 0.5 - y) - radius
         if outside < blended_pixels {
-          expected[row * 3200 + column] = if outside < -blended_pixels { color } else { 0 }
+          expected[row * width + column] = if outside < -blended_pixels { color } else { 0 }
         }
       }
     }
@@ -95,10 +153,10 @@ test "the PNG is 3,200 pixels square, and shows the sheet's bubbles on its paper
 
   var wrong = 0
   for at, pixel in expected {
-    if pixel != 0 and picture.pixel(at % 3200, at / 3200) != pixel { wrong += 1 }
+    if pixel != 0 and picture.pixel(at % width, at / width) != pixel { wrong += 1 }
   }
 
   expect wrong == 0 and expected.count(pixel => pixel == 0) < expected.size / 50
 }
 
-fn pixel_at(position: F64) -> Int { position.to_int_clamped(0, 3199) }
+fn pixel_at(position: F64, count: Int) -> Int { position.to_int_clamped(0, count - 1) }

@@ -53,7 +53,7 @@ pub fn read_svg(text: Str) -> Printed {
   Printed { width, height, circles }
 }
 
-fn attribute(line: Str, name: Str) -> Text {
+pub fn attribute(line: Str, name: Str) -> Text {
   (_, rest) = line.cut_text(" {name}=\"")
   (rest else panic("the line has that attribute")).cut('"').0
 }

@@ -5,15 +5,16 @@ import ./circle { cell_ticks }
 
 // Paper is measured in tenths of a millimeter, so that whole and half inches are exact.
 const tenths_per_mm = 10
+const tenths_per_inch = 254
 
-pub table PrintSize | label: Str            | short: Int | long: Int {
-  square            | "Square" | 4064       | 4064
-  a4                | "A4"                  | 2100       | 2970
-  a3                | "A3"                  | 2970       | 4200
-  a2                | "A2"                  | 4200       | 5940
-  letter            | "Letter"              | 2159       | 2794
-  inches_18_by_24   | "18 × 24 in"          | 4572       | 6096
-  inches_24_by_36   | "24 × 36 in"          | 6096       | 9144
+pub table PrintSize | label: Str   | short: Int | long: Int | pixels_per_inch: Int {
+  square            | "Square"     | 4064       | 4064      | 200
+  a4                | "A4"         | 2100       | 2970      | 300
+  a3                | "A3"         | 2970       | 4200      | 300
+  a2                | "A2"         | 4200       | 5940      | 200
+  letter            | "Letter"     | 2159       | 2794      | 300
+  inches_18_by_24   | "18 × 24 in" | 4572       | 6096      | 200
+  inches_24_by_36   | "24 × 36 in" | 6096       | 9144      | 200
 }
 
 pub table Orientation | label: Str {
@@ -53,6 +54,17 @@ pub spec fn clears_margin(layout: Layout, x: Int, y: Int) -> Bool {
 
 pub fn Layout.millimeters(self) -> (F64, F64) {
   (F64(@width()) / F64(tenths_per_mm), F64(@height()) / F64(tenths_per_mm))
+}
+
+// The size of a saved PNG, with each side rounded to the nearest pixel.
+pub fn Layout.pixels(self) -> (Int, Int) { (@pixels_along(@width()), @pixels_along(@height())) }
+
+fn Layout.pixels_along(self, side: Int) -> Int {
+  (side * @size.pixels_per_inch + tenths_per_inch / 2) / tenths_per_inch
+}
+
+pub fn Layout.pixels_per_cell(self) -> F64 {
+  F64(@size.short * @size.pixels_per_inch) / F64(tenths_per_inch * square_cells)
 }
 
 // The cells that are wholly on the paper.

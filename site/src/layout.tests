@@ -1,18 +1,20 @@
-test "each size has its own number of cells, and Landscape swaps them" {
-  (size, long): (PrintSize, Int) = each(
-    (:square, 800),
-    (:a4, 1130),
-    (:a3, 1130),
-    (:a2, 1130),
-    (:letter, 1034),
-    (:inches_18_by_24, 1066),
-    (:inches_24_by_36, 1200),
+test "each size has its own number of cells and of pixels, and Landscape swaps them" {
+  (size, long, across, down, per_inch): (PrintSize, Int, Int, Int, Int) = each(
+    (:square, 800, 3200, 3200, 200),
+    (:a4, 1130, 2480, 3508, 300),
+    (:a3, 1130, 3508, 4961, 300),
+    (:a2, 1130, 3307, 4677, 200),
+    (:letter, 1034, 2550, 3300, 300),
+    (:inches_18_by_24, 1066, 3600, 4800, 200),
+    (:inches_24_by_36, 1200, 4800, 7200, 200),
   )
 
   upright = Layout { size, margin: each(0, 30) }
   turned = Layout { ..upright, orientation: :landscape }
   expect (upright.sheet().width(), upright.sheet().height()) == (800, long)
   expect (turned.sheet().width(), turned.sheet().height()) == (long, 800)
+  expect upright.pixels() == (across, down) and turned.pixels() == (down, across)
+  expect size.pixels_per_inch == per_inch
 }
 
 // The first and last usable column, and then row, counted from the sheet's top left.

@@ -26,6 +26,13 @@ pub fn read_png(file: [u8]) -> Picture {
   Picture { width, height, bytes: unfiltered(inflated(packed[2..]), 4 * width) }
 }
 
+// The width and the height, and then the pixels a meter across and down.
+pub fn measures_of(file: [u8]) -> List<Int> {
+  at = file.find_bytes("pHYs") else panic("it has a resolution")
+  expect file[at + 12] == 1 and at < (file.find_bytes("IDAT") else 0)
+  [16, 20, at + 4, at + 8].map(place => number_at(file, place))
+}
+
 fn number_at(file: [u8], at: Int) -> Int { Int(file.be32(at) else panic("the file is whole")) }
 
 // Each row starts with a byte that says how the rest were predicted from their neighbors.
