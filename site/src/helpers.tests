@@ -37,9 +37,13 @@ pub data Printed { width: F64, height: F64, circles: List<Disc> }
 
 pub fn read_svg(text: Str) -> Printed {
   lines = text.lines()
-  [width, height] = ["width", "height"].filter_map(name => attribute(lines[0], name).strip_suffix("mm")?.to_float())
-    else panic("the size is in millimeters")
-  [left, top, across, down] = attribute(lines[0], "viewBox").words().list().filter_map(word => word.to_float())
+  [width, height] = ["width", "height"].filter_map(
+    name => attribute(lines[0], name).strip_suffix("mm")?.to_float()
+  ) else panic("the size is in millimeters")
+  [left, top, across, down] = attribute(lines[0], "viewBox")
+      .words()
+      .list()
+      .filter_map(word => word.to_float())
     else panic("a view box has four numbers")
   scale = width / across
   expect (height / down).is_near(scale, 1e-12)

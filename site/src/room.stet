@@ -2,7 +2,7 @@
 // cell at the paint's edge, and each point of a border between colors. A border's discs have a
 // negative radius, which lets a bubble lean that far across it.
 import math { tau }
-import ./area { Area }
+import ./area { Area, least_edge, most_edge }
 import ./disc { Disc }
 import ./ground { Ground, bare }
 import ./point { Point, heading, middle_of_cell }
@@ -16,12 +16,29 @@ const bare_cell_radius = 0.7072
 const first_reach = 4.0
 const last_reach = 512.0
 
+// In a browser, a bounded number is quicker.
+type BucketCount = Int where 1 <= it <= (most_edge - least_edge) / bucket_cells
+
 // An area is cut into a grid of square buckets, and each lists the obstacles that reach into it.
-pub type Room { grid: Area, buckets: List<List<Disc>> }
+// The first is at (left, top), counted in buckets.
+pub type Room {
+  left: F64,
+  top: F64,
+  across: BucketCount,
+  down: BucketCount,
+  buckets: List<List<Disc>>,
+}
 
 pub fn Room.new(area: Area, take walls: List<Disc>) -> Room {
   grid = area.in_blocks(bucket_cells)
-  var room = Room { grid, buckets: List.filled(grid.width() * grid.height(), List<Disc>()) }
+  var room = Room {
+    left: F64(grid.left),
+    top: F64(grid.top),
+    across: grid.width(),
+    down: grid.height(),
+    buckets: List.filled(grid.width() * grid.height(), List<Disc>()),
+  }
+
   for wall in walls { room.block(wall) }
   room
 }
@@ -48,18 +65,16 @@ pub fn walls_of(ground: Ground, lean: F64) -> List<Disc> {
 }
 
 fn Room.column_at(self, x: F64) -> Int {
-  (x / F64(bucket_cells) - F64(@grid.left)).to_int_clamped(0, @grid.width() - 1)
+  (x / F64(bucket_cells) - @left).to_int_clamped(0, @across - 1)
 }
 
-fn Room.row_at(self, y: F64) -> Int {
-  (y / F64(bucket_cells) - F64(@grid.top)).to_int_clamped(0, @grid.height() - 1)
-}
+fn Room.row_at(self, y: F64) -> Int { (y / F64(bucket_cells) - @top).to_int_clamped(0, @down - 1) }
 
 pub fn Room.block(edit self, obstacle: Disc) {
   (center, reach) = (obstacle.center, max(obstacle.radius, 0.0))
   for row in @row_at(center.y - reach)..=@row_at(center.y + reach) {
     for column in @column_at(center.x - reach)..=@column_at(center.x + reach) {
-      @buckets[row * @grid.width() + column].push(obstacle)
+      @buckets[row * @across + column].push(obstacle)
     }
   }
 }
@@ -69,7 +84,7 @@ fn Room.visit_near(self, x: F64, y: F64, reach: F64, visit: fn(Disc)) {
   (left, right) = (@column_at(x - reach), @column_at(x + reach))
   for row in @row_at(y - reach)..=@row_at(y + reach) {
     for column in left..=right {
-      for obstacle in @buckets[row * @grid.width() + column] { visit(obstacle) }
+      for obstacle in @buckets[row * @across + column] { visit(obstacle) }
     }
   }
 }

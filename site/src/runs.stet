@@ -23,6 +23,8 @@ pub fn runs_of(ground: Ground) -> List<Run> {
   runs
 }
 
+pub fn Run.lies_in(self, area: Area) -> Bool { area.has(@left, @row) and @right <= area.right }
+
 pub fn ground_of(runs: [Run], area: Area) -> Ground {
   var ground = Ground(area)
   for run in runs {

@@ -48,7 +48,11 @@ pub fn Stored.to_poster(self) -> Poster? {
   }
 
   paints = try Paints.of(@paper, @pots)
-  (ground, hidden) = divided(ground_of(@paint, everywhere), @layout.usable())
+
+  // Most posters have no hidden paint, and are spared the search for it.
+  usable = @layout.usable()
+  area = if @paint.all(run => run.lies_in(usable)) { usable } else { everywhere }
+  (ground, hidden) = divided(ground_of(@paint, area), usable)
   var foam = Foam(ground, @budget)
   for circle in @circles { foam.add(circle) }
   Poster {
