@@ -13,9 +13,7 @@ import ./studio
 import ./toolbox { Toolbox }
 
 // Own work is replaced only after a yes.
-claim before studio.replace_with(_) {
-  not studio.current.holds_own_work or dialog.confirm returned true
-}
+claim before studio.replace_with(_) { not studio.holds_own_work() or dialog.confirm returned true }
 
 // No control can start again but by way of the action that asks.
 claim never uses studio.replace_with except [studio.start_from]

@@ -1,6 +1,6 @@
 // Which shapes a mark has touched. A shape is a connected patch of one color.
 import ./area { least_edge, most_edge }
-import ./ground { Ground, bare }
+import ./ground { Ground, bare, ink_of }
 
 // Whether a cell's shape has changed, or borders on anything that has.
 pub spec fn is_touched(before: Ground, after: Ground, column: Int, row: Int) -> Bool {
@@ -31,15 +31,6 @@ spec fn leads_to_change(
     or leads_to_change(before, after, ink, x + 1, y, steps - 1)
     or leads_to_change(before, after, ink, x, y - 1, steps - 1)
     or leads_to_change(before, after, ink, x, y + 1, steps - 1)
-}
-
-// A proof's numbers have no limit, so they can't always be passed to `ink`.
-spec fn ink_of(ground: Ground, column: Int, row: Int) -> Int {
-  if least_edge <= column < most_edge and least_edge <= row < most_edge {
-    ground.ink(column, row)
-  } else {
-    bare
-  }
 }
 
 // Whether `rest` is the new ground, but for some cells of touched shapes, which are bare.

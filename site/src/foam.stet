@@ -1,8 +1,8 @@
 // The bubbles on a poster, and the rules that they keep. Other files only propose circles. This one
 // decides which are let in, and what color each is.
 import ./circle { Circle, are_apart, cell_ticks }
-import ./ground { Ground, Pot, have_same_paint, is_on_paint }
-import ./survey { commonest_pot, covers_most }
+import ./ground { Ground, Pot, have_same_paint, is_on_paint, same_paint_supports_alike }
+import ./survey { commonest_pot, covers_most, same_paint_gives_same_color }
 
 // A bubble that's one cell wide is about a pixel on the screen, and four in a saved PNG.
 pub const least_refill_radius = cell_ticks / 2
@@ -39,6 +39,15 @@ pub fn Foam.with_budget(self, budget: Size) -> Foam {
 // The same bubbles, on the same paint in another area.
 pub fn Foam.with_ground(self, take ground: Frozen<Ground>) -> Foam {
   proved require have_same_paint(ground.value, @ground.value)
+  claim result.ground == ground and result.budget == @budget and result.bubbles == @bubbles
+
+  prove every bubble in @bubbles {
+    is_on_paint(ground.value, bubble.circle)
+      and covers_most(ground.value, bubble.circle, bubble.pot)
+  } by {
+    same_paint_supports_alike(@ground.value, ground.value, bubble.circle)
+    same_paint_gives_same_color(@ground.value, ground.value, bubble.circle, bubble.pot)
+  }
 
   Foam { ..self, ground }
 }

@@ -16,14 +16,21 @@ pub type Ground { pub readonly area: Area, cells: List<u8> }
   claim every cell in @cells { cell <= pot_count }
 
 pub fn Ground.new(area: Area) -> Ground {
+  claim result.area == area
+
   Ground { area, cells: List.filled(area.width() * area.height(), u8(bare)) }
 }
 
 // A ground that has the given ink on each cell of its area.
-pub fn Ground.traced(area: Area, ink_of: fn(Int, Int) -> Ink) -> Ground {
+pub fn Ground.traced(area: Area, ink_for: fn(Int, Int) -> Ink) -> Ground {
+  claim result.area == area
+  claim every x in area.left..area.right {
+    every y in area.top..area.bottom { result.ink(x, y) == ink_for(x, y) }
+  }
+
   var ground = Ground(area)
   for row in area.top..area.bottom {
-    for column in area.left..area.right { ground.paint(column, row, ink_of(column, row)) }
+    for column in area.left..area.right { ground.paint(column, row, ink_for(column, row)) }
   }
 
   ground
@@ -48,10 +55,21 @@ pub fn Ground.paint(edit self, column: Int, row: Int, ink: Ink) {
   if @area.has(column, row) { @cells[index_in(@area, column, row)] = u8(ink) }
 }
 
+// A proof's numbers have no limit, so they can't always be passed to `ink`.
+pub spec fn ink_of(ground: Ground, column: Int, row: Int) -> Int {
+  opaque
+
+  if least_edge <= column < most_edge and least_edge <= row < most_edge {
+    ground.ink(column, row)
+  } else {
+    bare
+  }
+}
+
 // Whether every cell has the same ink in both, whatever their areas are.
 pub spec fn have_same_paint(a: Ground, b: Ground) -> Bool {
-  every column in least_edge..most_edge {
-    every row in least_edge..most_edge { a.ink(column, row) == b.ink(column, row) }
+  every column: Int {
+    every row: Int { ink_of(a, column, row) == ink_of(b, column, row) }
   }
 }
 
@@ -61,7 +79,10 @@ pub fn Ground.has_same_paint_as(self, other: Ground) -> Bool {
   either = @area.joined(other.area)
   for row in either.top..either.bottom {
     for column in either.left..either.right {
-      if @ink(column, row) != other.ink(column, row) { return false }
+      if @ink(column, row) != other.ink(column, row) {
+        prove ink_of(self, column, row) != ink_of(other, column, row)
+        return false
+      }
     }
   }
 
@@ -74,8 +95,22 @@ pub fn Ground.has_center_of(self, circle: Circle) -> Bool {
 
 pub fn Ground.painted_cells(self) -> Size { @cells.count(cell => cell != bare) }
 
+pub spec fn is_painted_somewhere(ground: Ground) -> Bool {
+  any column: Int {
+    any row: Int { ink_of(ground, column, row) != bare }
+  }
+}
+
 pub fn Ground.has_paint(self) -> Bool {
   claim result == (@painted_cells() > 0)
+  claim result == is_painted_somewhere(self)
+
+  prove every i in 0..@cells.size {
+    if @cells[i] != bare { is_painted_somewhere(self) }
+  } by {
+    (column, row) = (@area.left + i % @area.width(), @area.top + i / @area.width())
+    prove @area.has(column, row) and ink_of(self, column, row) == @cells[i]
+  }
 
   @cells.any(cell => cell != bare)
 }
@@ -104,6 +139,36 @@ pub spec fn is_on_paint(ground: Ground, circle: Circle) -> Bool {
       if holds(circle, x, y) { is_amid_paint(ground, x, y) }
     }
   }
+}
+
+pub proof fn same_paint_supports_alike(a: Ground, b: Ground, circle: Circle) {
+  require have_same_paint(a, b), is_on_paint(a, circle)
+  claim is_on_paint(b, circle)
+
+  prove every x: Int {
+    every y: Int { ink_at(a, x, y) == ink_at(b, x, y) }
+  } by {
+    prove ink_of(a, x.floor_div(cell_ticks), y.floor_div(cell_ticks))
+      == ink_of(b, x.floor_div(cell_ticks), y.floor_div(cell_ticks))
+  }
+}
+
+// The square around a circle that's on the paint is within the ground's area.
+pub proof fn stays_in_area(ground: Ground, circle: Circle) {
+  require is_on_paint(ground, circle)
+
+  spec area = ground.area
+  claim area.left * cell_ticks <= circle.x - circle.radius
+    and circle.x + circle.radius <= area.right * cell_ticks
+  claim area.top * cell_ticks <= circle.y - circle.radius
+    and circle.y + circle.radius <= area.bottom * cell_ticks
+
+  // These points are a tick inside the rim.
+  (x, y, reach) = (circle.x, circle.y, circle.radius - 1)
+  prove holds(circle, x - reach, y) and is_amid_paint(ground, x - reach, y)
+  prove holds(circle, x + reach, y) and is_amid_paint(ground, x + reach, y)
+  prove holds(circle, x, y - reach) and is_amid_paint(ground, x, y - reach)
+  prove holds(circle, x, y + reach) and is_amid_paint(ground, x, y + reach)
 }
 
 // Whether the circle stays on the paint. It may touch a bare cell, but not reach into one.

@@ -8,6 +8,8 @@ pub type Style = stroke(width: F64) | shape
 pub data Mark { style: Style, ink: Ink, path: List<Point> }
 
 pub fn Mark.apply_to(self, edit ground: Ground) {
+  claim ground.area == old ground.area
+
   match @style {
     :stroke(width) => for i, to in @path {
       brush_line(edit ground, @path[max(i - 1, 0)], to, width / 2.0, @ink)

@@ -1,13 +1,13 @@
 // A poster, and the changes that its maker can make to it.
 import math { pi }
-import ./area { everywhere, square_sheet }
+import ./area { square_sheet }
 import ./circle { Circle, are_apart, cell_ticks, in_cells }
 import ./detail { Detail }
 import ./disc { disc_of }
 import ./foam { Foam, first_fill, four_fifths, least_popped_radius }
-import ./ground { Ground, Ink }
-import ./hiding { Hidden, divided }
-import ./layout { Layout }
+import ./ground { Ground, bare, ink_of, stays_in_area }
+import ./hiding { Hidden, divided, hidden_ink, is_in, reunited }
+import ./layout { Layout, clears_margin }
 import ./marks { Mark }
 import ./packing { pack, refill, worthiest_first }
 import ./paints { Paints }
@@ -22,13 +22,31 @@ pub type Budget = Int where least_budget <= it <= most_budget
 const least_good_coverage = 80
 
 // A mark or a pop makes a poster its maker's own work, until there's no paint left to lose.
-pub data Poster {
-  foam: Foam,
-  hidden: Hidden,
-  layout: Layout,
-  detail: Detail,
-  paints: Paints,
-  holds_own_work: Bool,
+pub type Poster {
+  pub readonly foam: Foam,
+  pub readonly hidden: Hidden,
+  pub readonly layout: Layout,
+  pub readonly detail: Detail,
+  pub readonly paints: Paints,
+  pub readonly holds_own_work: Bool,
+}
+  // The bubbles' ground is the usable cells, and no paint on those is hidden.
+  claim @foam.ground.area == @layout.usable()
+  claim every column: Int {
+    every row: Int {
+      if is_in(@foam.ground.area, column, row) { hidden_ink(@hidden, column, row) == bare }
+    }
+  }
+
+// No bubble reaches into the margin or off the paper, since not even the square around it does.
+pub proof fn bubbles_clear_the_margin(poster: Poster, index: Size) {
+  require index < poster.foam.bubbles.size
+
+  spec it = poster.foam.bubbles[index].circle
+  claim clears_margin(poster.layout, it.x - it.radius, it.y - it.radius)
+  claim clears_margin(poster.layout, it.x + it.radius, it.y + it.radius)
+
+  stays_in_area(poster.foam.ground.value, it)
 }
 
 spec fn has_settings_of(a: Poster, b: Poster) -> Bool {
@@ -39,15 +57,17 @@ spec fn has_settings_of(a: Poster, b: Poster) -> Bool {
 }
 
 // The paint on a cell, whether it's hidden or not.
-fn Poster.ink(self, column: Int, row: Int) -> Ink {
-  if @foam.ground.area.has(column, row) {
-    @foam.ground.ink(column, row)
-  } else {
-    @hidden.ink(column, row)
-  }
+spec fn paint_on(poster: Poster, column: Int, row: Int) -> Int {
+  max(ink_of(poster.foam.ground.value, column, row), hidden_ink(poster.hidden, column, row))
 }
 
-pub fn Poster.has_paint(self) -> Bool { @foam.ground.has_paint() or @hidden.has_paint() }
+pub fn Poster.has_paint(self) -> Bool {
+  claim result == any column: Int {
+    any row: Int { paint_on(self, column, row) != bare }
+  }
+
+  @foam.ground.has_paint() or @hidden.has_paint()
+}
 
 // The marks go on the middle 800 by 800 cells, even those in the margin, where they're hidden.
 pub fn Poster.new(
@@ -67,6 +87,27 @@ pub fn Poster.new(
   Poster { foam, hidden, layout, detail, paints, holds_own_work: false }
 }
 
+// A poster with this paint, and those of the circles that pass the rules.
+pub fn Poster.restored(
+  take paint: Ground,
+  circles: [Circle],
+  budget: Budget,
+  detail: Detail,
+  take paints: Paints,
+  layout: Layout,
+  was_own_work: Bool,
+) -> Poster {
+  claim result.holds_own_work == (was_own_work and result.has_paint())
+
+  (ground, hidden) = divided(paint, layout.usable())
+  var foam = Foam(ground, budget)
+  foam.add_up_to(budget, circles)
+  holds_own_work = was_own_work and (ground.has_paint() or hidden.has_paint())
+  Poster { foam, hidden, layout, detail, paints, holds_own_work }
+}
+
+pub fn Poster.with_paints(self, take paints: Paints) -> Poster { Poster { ..self, paints } }
+
 // Refills the shapes that the mark touches. This is none if the mark changes no paint.
 pub fn Poster.with_mark(self, mark: Mark) -> Poster? {
   claim if result is some(after) {
@@ -84,10 +125,32 @@ pub fn Poster.with_mark(self, mark: Mark) -> Poster? {
   Poster { ..self, foam, holds_own_work: foam.ground.has_paint() or @hidden.has_paint() }
 }
 
+spec fn hides_and_reveals_nothing(poster: Poster, layout: Layout) -> Bool {
+  every column: Int {
+    every row: Int {
+      paint_on(poster, column, row) == bare
+        or is_in(poster.layout.usable(), column, row) == is_in(layout.usable(), column, row)
+    }
+  }
+}
+
 // Hides the paint that's no longer on usable cells, and reveals what now is.
 pub fn Poster.with_layout(self, layout: Layout) -> Poster {
-  whole = Ground.traced(everywhere, (column, row) => @ink(column, row))
-  (ground, hidden) = divided(whole, layout.usable())
+  claim result.layout == layout and result.holds_own_work == @holds_own_work
+  claim result.foam.budget == @foam.budget and result.detail == @detail and result.paints == @paints
+
+  // No paint is lost, added or moved.
+  claim every column: Int {
+    every row: Int { paint_on(result, column, row) == paint_on(self, column, row) }
+  }
+
+  claim if hides_and_reveals_nothing(self, layout) {
+    result.foam.bubbles == @foam.bubbles
+  } else {
+    spares_untouched(@foam, result.foam)
+  }
+
+  (ground, hidden) = divided(reunited(@foam.ground.value, @hidden), layout.usable())
   foam = if ground.has_same_paint_as(@foam.ground.value) {
     @foam.with_ground(ground)
   } else {
@@ -101,8 +164,8 @@ pub fn Poster.with_budget(self, budget: Budget) -> Poster {
   spec had = @foam.bubbles
   spec has = result.foam.bubbles
   claim result.foam.budget == budget and result.foam.ground == @foam.ground
-  claim result.detail == @detail and result.paints == @paints
-  claim result.holds_own_work == @holds_own_work
+  claim result.detail == @detail and result.paints == @paints and result.layout == @layout
+  claim result.holds_own_work == @holds_own_work and result.hidden == @hidden
 
   // Raising it only adds bubbles, even where pops have dipped into the reserve.
   claim if budget >= @foam.budget { has.size >= had.size and has[..had.size] == had }
@@ -123,13 +186,18 @@ pub fn Poster.with_budget(self, budget: Budget) -> Poster {
   } else {
     var foam = Foam(ground, budget)
     foam.add_up_to(count, worthiest_first(ground.value, @detail, @foam.circles()))
+    prove every bubble in foam.bubbles { @foam.circles().has(bubble.circle) }
+    prove every bubble in foam.bubbles {
+      every other in had { other.circle != bubble.circle or other.pot == bubble.pot }
+    }
+
     Poster { ..self, foam }
   }
 }
 
 pub fn Poster.with_detail(self, detail: Detail) -> Poster {
   claim has_settings_of(result, Poster { ..self, detail }) and result.foam.ground == @foam.ground
-  claim result.holds_own_work == @holds_own_work
+  claim result.holds_own_work == @holds_own_work and result.hidden == @hidden
 
   foam = filled(@foam.ground, @foam.budget, detail)
   Poster { ..self, detail, foam }
@@ -169,6 +237,8 @@ pub fn Poster.with_pop(self, index: Size, seed: Int) -> Poster? {
   claim if result is some(after) {
     has_settings_of(after, self) and after.foam.ground == @foam.ground and after.holds_own_work
   }
+
+  claim if result is some(after) { after.hidden == @hidden }
 
   if @foam.bubbles[index].circle.radius < least_popped_radius { return none }
   var others = @foam.circles(), foam = @foam

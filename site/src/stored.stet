@@ -4,8 +4,6 @@ import json { Json }
 import ./area { everywhere }
 import ./circle { Circle }
 import ./detail { Detail }
-import ./foam { Foam }
-import ./hiding { divided }
 import ./layout { Layout }
 import ./paints { Paints }
 import ./poster { Budget, Poster }
@@ -52,15 +50,13 @@ pub fn Stored.to_poster(self) -> Poster? {
   // Most posters have no hidden paint, and are spared the search for it.
   usable = @layout.usable()
   area = if @paint.all(run => run.lies_in(usable)) { usable } else { everywhere }
-  (ground, hidden) = divided(ground_of(@paint, area), usable)
-  var foam = Foam(ground, @budget)
-  for circle in @circles { foam.add(circle) }
-  Poster {
-    foam,
-    hidden,
-    layout: @layout,
-    detail: @detail,
+  Poster.restored(
+    ground_of(@paint, area),
+    @circles,
+    @budget,
+    @detail,
     paints,
-    holds_own_work: @holds_own_work and (foam.ground.has_paint() or hidden.has_paint()),
-  }
+    @layout,
+    @holds_own_work,
+  )
 }

@@ -47,7 +47,8 @@ test "stored circles that break the rules are left out" {
 test "a poster comes back from storage as own work just if it went in as that" {
   example = Poster([stroke(1, 200, [(300, 300)])], 50, :crisp, Scheme.orchard.paints())
   holds_own_work = each(false, true)
-  text = json.encode(stored_form(Poster { ..example, holds_own_work }))
+  poster = if holds_own_work { example.with_pop(0, 1) else panic("it pops") } else { example }
+  text = json.encode(stored_form(poster))
   expect json.decode<Stored>(text).to_poster()?.holds_own_work == some(holds_own_work)
 }
 

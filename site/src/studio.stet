@@ -105,7 +105,10 @@ pub fn set_layout(layout: Layout) {
   show_wet([])
 }
 
-pub fn set_paints(take paints: Paints) { change_to(Poster { ..@current, paints }) }
+pub fn set_paints(take paints: Paints) { change_to(@current.with_paints(paints)) }
+
+// The page's claim about the question asks this, since it can't read a field of a type with claims.
+pub fn holds_own_work() -> Bool { @current.holds_own_work }
 
 // Puts another picture on the sheet, and keeps the settings. Own work goes only with a yes.
 pub action start_from(marks: List<Mark>) {
@@ -113,7 +116,7 @@ pub action start_from(marks: List<Mark>) {
 
   // A tab that was asleep may not have heard of another's work.
   @slot.read_again()
-  if @current.holds_own_work {
+  if holds_own_work() {
     is_agreed = await dialog.confirm(
       "Replace your poster?",
       detail: "Undo can bring it back, but only until you leave this page.",

@@ -1,7 +1,7 @@
 // Which paint covers most of a circle's ground. Areas are in square ticks.
 import ./area { least_edge, most_edge }
 import ./circle { Circle, cell_of }
-import ./ground { Ground, Pot, pot_count }
+import ./ground { Ground, Pot, have_same_paint, ink_of, pot_count }
 import ./overlap {
   Place, cell_area, count_overlap, covers_cell, distance_to_cell, overlap, overlap_beyond_reach,
   overlap_off_the_rim, reaches_into,
@@ -18,7 +18,7 @@ spec fn share_above(ground: Ground, circle: Circle, ink: Int, end: Int) -> Int {
 
 spec fn share_left_of(ground: Ground, circle: Circle, ink: Int, end: Int, row: Int) -> Int {
   range_list(least_edge, end).sum(column => {
-    if ground.ink(column, row) == ink { overlap(circle, column, row) } else { 0 }
+    if ink_of(ground, column, row) == ink { overlap(circle, column, row) } else { 0 }
   })
 }
 
@@ -27,6 +27,18 @@ pub spec fn covers_most(ground: Ground, circle: Circle, pot: Pot) -> Bool {
   every other in 1..=pot_count {
     (theirs, ours) = (share(ground, circle, other), share(ground, circle, pot))
     theirs < ours or (theirs == ours and other >= pot)
+  }
+}
+
+// A circle's color depends only on the paint, and not on the area that it's kept in.
+pub proof fn same_paint_gives_same_color(a: Ground, b: Ground, circle: Circle, pot: Pot) {
+  require have_same_paint(a, b)
+  claim covers_most(a, circle, pot) == covers_most(b, circle, pot)
+
+  prove every ink in 1..=pot_count { share(a, circle, ink) == share(b, circle, ink) } by {
+    prove every row in range_list(least_edge, most_edge) {
+      share_left_of(a, circle, ink, most_edge, row) == share_left_of(b, circle, ink, most_edge, row)
+    }
   }
 }
 
@@ -116,6 +128,8 @@ proof fn rows_add_nothing(ground: Ground, circle: Circle, from: Int, to: Int) {
     share_above(ground, circle, ink, to) == share_above(ground, circle, ink, from)
   }
 
+  decreases to - from
+
   if from < to {
     rows_add_nothing(ground, circle, from, to - 1)
     columns_add_nothing(ground, circle, to - 1, least_edge, most_edge)
@@ -131,6 +145,8 @@ proof fn columns_add_nothing(ground: Ground, circle: Circle, row: Place, from: I
   claim every ink in 1..=pot_count {
     share_left_of(ground, circle, ink, to, row) == share_left_of(ground, circle, ink, from, row)
   }
+
+  decreases to - from
 
   if from < to {
     columns_add_nothing(ground, circle, row, from, to - 1)
