@@ -35,11 +35,7 @@ pub proof fn same_paint_gives_same_color(a: Ground, b: Ground, circle: Circle, p
   require have_same_paint(a, b)
   claim covers_most(a, circle, pot) == covers_most(b, circle, pot)
 
-  prove every ink in 1..=pot_count { share(a, circle, ink) == share(b, circle, ink) } by {
-    prove every row in range_list(least_edge, most_edge) {
-      share_left_of(a, circle, ink, most_edge, row) == share_left_of(b, circle, ink, most_edge, row)
-    }
-  }
+  prove every ink in 1..=pot_count { share(a, circle, ink) == share(b, circle, ink) }
 }
 
 // Counting along the rim is slow, so it's only done where the rim could change the winner.
