@@ -100,7 +100,7 @@ pub fn set_detail(detail: Detail) {
 }
 
 pub fn set_layout(layout: Layout) {
-  if layout == @current.layout { return }
+  if @awaits_answer or layout == @current.layout { return }
   change_to(@current.with_layout(layout))
   show_wet([])
 }

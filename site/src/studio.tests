@@ -272,7 +272,7 @@ test "while the page asks, no key or click behind it changes the poster" {
 
 test "a drag that's under way when the page asks changes nothing, and the next stroke works" {
   set_time_limit(2m)
-  (target, is_finger) = (each(css(".sheet"), "Budget"), each(false, true))
+  (target, is_finger) = (each(css(".sheet"), "Budget", "Margin"), each(false, true))
   tab = dabbed_tab()
   (before, dab) = (tab.stored(:local, "poster"), tab.attribute(css(".wet .stroke"), "d"))
   if is_finger {
@@ -292,6 +292,7 @@ test "a drag that's under way when the page asks changes nothing, and the next s
   expect is_asking(tab) and tab.stored(:local, "poster") == before
   tab.click("Keep it")
   expect tab.stored(:local, "poster") == before and tab.value("Budget") == "1000"
+  expect tab.value("Margin") == "0"
   expect tab.count(css(".overlay .stroke")) == 0 and tab.attribute(css(".wet .stroke"), "d") == dab
   drag_along(tab, [(100, 700)])
   expect bubble_count(tab) == 2
