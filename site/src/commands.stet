@@ -33,7 +33,19 @@ var listener = shortcuts.Listener()
 
 pub fn press(event: KeyEvent) {
   if event.key == "Escape" { return hand.cancel() }
-  chosen = @listener.press(event, listed + for_pots) else return
+  run(@listener.press(event, listed + for_pots) else return)
+}
+
+// The listener leaves plain keys to a select, where S would choose Square and not the shape tool.
+pub fn press_in_select(event: KeyEvent) {
+  if event.ctrl or event.meta { return }
+  keys = shortcuts.keys_of(event) else return
+  command = (listed + for_pots).first_where(it => it.keys == keys) else return
+  event.prevent_default()
+  run(command.id)
+}
+
+fn run(chosen: Action) {
   match chosen {
     :tool(tool) => hand.choose_tool(tool)
     :pot(pot) => hand.choose_pot(pot)

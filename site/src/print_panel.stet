@@ -1,4 +1,5 @@
 // The paper's size, which way it's turned, and its margin.
+import ./commands
 import ./layout { Layout, Orientation, PrintSize, widest_margin }
 import ./slider { Slider }
 import ./studio
@@ -11,7 +12,11 @@ pub view PrintPanel() {
   <aside class="panel print" aria-label="Print">
     <label class="size">
       "Print size"
-      <select value={@chosen.size} on.change={studio.set_layout(Layout { ..@chosen, size: value })}>
+      <select
+        value={@chosen.size}
+        on.keydown={commands.press_in_select(event)}
+        on.change={studio.set_layout(Layout { ..@chosen, size: value })}
+      >
         for size in PrintSize.all { <option value={size.name}>{size.label}</option> }
       </select>
     </label>

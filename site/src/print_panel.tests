@@ -217,3 +217,15 @@ test "the notice of kept paint moves neither the sheet nor a control" {
   expect says_kept(tab)
   expect tab.bounding_boxes(css(".sheet, .panel, button, input, select")) == before
 }
+
+test "the shortcuts still work after a size has been chosen, and the arrows choose another" {
+  tab = blank_tab()
+  tab.type("Print size", "A3")
+  tab.focus("Print size")
+  expect tab.bounding_box("Print size").width > 0.0  // Only a real browser picks options by key.
+  for key in ["s", "1", "down"] { tab.press(key) }
+  expect tab.texts(css(".tools [aria-pressed=true]")) == ["Shape"]
+  expect tab.attribute("Paint 1", "aria-pressed") == "true" and settings(tab) == "a2 Portrait 0"
+  tab.press("ctrl+z")
+  expect settings(tab) == "a3 Portrait 0"
+}
