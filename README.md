@@ -67,16 +67,21 @@ It's written in Stet, whose web pages are experimental. It has only been tried i
 
 ## The rules
 
-The paint is a grid of 800 by 800 cells, which "Show the paint beneath" draws. Circles are measured
-in whole hundredths of a cell. The search only proposes them, and `Foam`, in site/src/foam.stet,
+The paint is a grid of cells, which "Show the paint beneath" draws. They're numbered from the top
+left of the middle 800 by 800, so a cell keeps its number on every sheet. Circles are measured in
+whole hundredths of a cell. The search only proposes them, and `Foam`, in site/src/foam.stet,
 decides which are let in. That goes for a poster that's read back from storage too.
 
 **Proved,** for every poster:
 
 - No two circles overlap, so no spot is covered twice.
-- No circle spills onto a bare cell or off the sheet, by however little.
+- No circle spills onto a bare cell or onto hidden paint, by however little.
+- No circle reaches into the margin or off the paper, by however little.
+- A cell is usable just when all of it is on the paper and clear of the margin. Paint is hidden just
+  where its cell isn't usable. The papers' measurements are only tested.
 - The count never exceeds the budget.
-- When the paint is being filled, `Foam` refuses a circle only if it would break one of those three.
+- When the paint is being filled, `Foam` refuses a circle only if it would overlap, spill or go
+  over the budget.
 - No paint covers more of a circle's ground than the one that it has, and a tie goes to the lower
   pot. Ground is counted in squares a hundredth of a cell wide, by whether their middles are in the
   circle.
@@ -89,15 +94,22 @@ decides which are let in. That goes for a poster that's read back from storage t
   wide. A pop is refused just when its bubble is under 1.3 cells wide.
 - Raising the budget leaves every bubble as it was. Lowering it adds none and changes none, and
   drops only as many as bring the count down to four fifths of it.
-- A mark, a pop and a change of detail all keep the chosen budget and the paints' colors.
+- A mark, a pop, and a change of detail, size, orientation or margin all keep the chosen budget and
+  the paints' colors.
+- A mark, a pop, and a change of budget or detail all keep the size, the orientation, the margin and
+  the hidden paint.
+- A change of size, orientation or margin leaves the paint on every cell as it was, hidden or not.
+  If it hides and reveals none, every bubble keeps its place, size and color. Otherwise it keeps the
+  next rule, as a mark would.
 - A bubble whose shape a mark didn't touch keeps its place and size, with two exceptions. It goes if
   it leaned over paint that was erased. And it may go to share the budget, but then the count is at
   four fifths of that, nothing new is in its place, and every new bubble is in a touched shape or
   takes space from a bubble that the mark disturbed. A shape is a connected patch of one paint, a
   bubble belongs to the one under its center, and a mark touches a shape by changing a cell in it or
   beside it.
-- A pop makes a poster your own work, and so does a mark, unless it leaves no paint. A change of
-  budget or detail doesn't alter that, and a picture to start from isn't your work.
+- A pop makes a poster your own work, and so does a mark, unless it leaves no paint, not even
+  hidden paint. A change of budget, detail, size, orientation or margin doesn't alter that, and a
+  picture to start from isn't your work.
 
 **Proved,** for the question and the warning:
 
@@ -126,8 +138,15 @@ is left out if it fails. So the search itself isn't proved.
 - That counting squares agrees with a circle's true area. In the tests, the chosen paint never
   trails another by over 0.2% of the circle, or 0.5% if its radius is between half a cell and one.
 - That a gesture paints the right cells, and that a click pops the bubble under it.
-- That the page, the SVG and the PNG show the circles that the rules accepted. One PNG is compared
-  pixel by pixel, apart from the blended pixels on the rims.
+- That the page, the SVG and the PNG show the circles that the rules accepted. Two PNGs are
+  compared pixel by pixel, apart from the blended pixels on the rims.
+- That the saved files have the paper's size and resolution, with the design in the middle.
+- That Square with no margin gives the very bubbles that it gave before there were sizes.
+- That hiding or revealing paint packs its shapes as a mark would, and that starting again clears
+  hidden paint and centers the example.
+- That the size, the orientation, the margin and hidden paint go with a poster through Undo, Redo, a
+  reload and another tab, and that the page says when paint is kept.
+- That the sheet fits the window, and that the margin's line is in its place.
 - That own work goes with a poster through a change of colors, Undo, Redo, a reload and another tab,
   that the page doesn't ask when there's none, and that "Replace" is the only yes.
 - That asking, keeping and warning change no bubble, and that the warning moves no control.
@@ -141,13 +160,14 @@ It's all in site/src.
 
 | Part | Files |
 |-|-|
-| The proved rules | circle, overlap, ground, survey, foam, paints |
-| The proved changes | poster, repainting, changes |
+| The proved rules | area, layout, circle, overlap, ground, survey, foam, paints |
+| The proved changes | poster, hiding, repainting, changes |
 | The search | packing, room, middles, detail, disc, point |
 | Gestures and pictures | marks, examples |
-| Files and storage | svg_file, stored, runs, downloads |
+| Files and storage | svg_file, png_file, stored, runs, downloads |
 | The page's state | studio, hand, commands |
-| Its views | app, sheet, drawing, toolbox, settings_panel, help |
+| Its views | app, sheet, drawing, toolbox, settings_panel, print_panel, slider, help |
 
 The page uses Stet's look, icons, dialog, toasts, tooltips, shortcuts and extra/undo. It leaves
 extra/zoomable and extra/gestures, because they take a drag to mean panning, and here a drag paints.
+Print size and Margin are the browser's own select and slider.
