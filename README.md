@@ -16,6 +16,15 @@ It's written in Stet, whose web pages are experimental. It has only been tried i
 - **Pop** bursts a bubble, and refills its space in another way, with bubbles at least a cell wide.
   One that's under 1.3 cells wide has no room for that, so it stays, and the page says why. Pops
   needn't outlast a mark elsewhere, so popping is best left until the painting is done.
+- **Recolor** gives the chosen paint to the shape whose cell is under the tool, even in a gap
+  between bubbles. That's every usable cell of that paint that's joined to this one, side to side,
+  through usable cells, so hidden paint stays as it is, and joins nothing. It acts on the press, and
+  is one step of Undo. On a cell that's bare or isn't usable, or on a shape that has the chosen
+  paint, it changes nothing, and the page says why. Choosing a paint leaves it as the tool.
+- Recoloring packs nothing afresh, so every bubble keeps its place and size, refills included. Each
+  still takes the paint that covers most of its ground, so one that lies across a border goes by all
+  that's under it, and not by its center. Afterwards it's ordinary paint, and makes one shape with
+  any of the same paint beside it.
 - **Budget** limits the count, from 50 to 3,000. A fifth of it is held back for pops, which may not
   take bubbles from anywhere else. Once that's spent, a pop leaves one smaller bubble. The next mark
   frees the fifth again, by dropping small bubbles, refills among them. Raising the budget only adds
@@ -45,11 +54,11 @@ It's written in Stet, whose web pages are experimental. It has only been tried i
   one step of Undo, and the margin changes when its slider is let go. The three settings go with the
   poster through Undo, Redo, a reload and another tab.
 - **Start again from** asks first if the poster has paint, even hidden paint, and holds your own
-  work, and otherwise acts at once. Your own work is a mark or a pop, made since you last started
-  again or first came, and not undone. A mark that changed no paint, a refused pop, and a change of
-  budget, detail, colors, size, orientation or margin don't count. Whether a poster holds your work
-  goes with it, through Undo, Redo, a reload and another tab, and one that was stored before the
-  page kept track counts as your work.
+  work, and otherwise acts at once. Your own work is a mark, a pop or a recoloring, made since you
+  last started again or first came, and not undone. A mark that changed no paint, a refused pop or
+  recoloring, and a change of budget, detail, colors, size, orientation or margin don't count.
+  Whether a poster holds your work goes with it, through Undo, Redo, a reload and another tab, and
+  one that was stored before the page kept track counts as your work.
 - Starting again keeps the settings, clears hidden paint, and puts the example on the middle 800 by
   800 cells. Whatever of the example falls in the margin is hidden and kept, like any other paint.
 - While it asks, nothing on the page behind changes the poster, and a drag that ends meanwhile is
@@ -60,10 +69,11 @@ It's written in Stet, whose web pages are experimental. It has only been tried i
 - Saved files show the whole paper, margin included, but not the margin's line. **Save SVG** writes
   a file with nothing in it but circles, which gives its size in millimeters. **Save PNG** has 300
   pixels an inch for A4, A3 and Letter, and 200 for the others, and records that.
-- The sheet has the paper's shape and fits the window. On an upright phone, the four tools are in
+- The sheet has the paper's shape and fits the window. On an upright phone, the five tools are in
   sight with it.
 - The poster is kept in the browser between visits. Undo goes back 60 steps, within one visit.
-- The keys can paint and pop too, and Shift makes an arrow move by one cell. `?` lists them.
+- The keys can paint, pop and recolor too, and Shift makes an arrow move by one cell. `?` lists
+  them.
 
 ## The rules
 
