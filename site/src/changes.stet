@@ -1,6 +1,7 @@
-// Which shapes a mark has touched. A shape is a connected patch of one color.
+// Which shapes a mark has touched.
 import ./area { least_edge, most_edge }
 import ./ground { Ground, bare, ink_of }
+import ./shapes { flood }
 
 // Whether a cell's shape has changed, or borders on anything that has.
 pub spec fn is_touched(before: Ground, after: Ground, column: Int, row: Int) -> Bool {
@@ -64,48 +65,12 @@ pub fn untouched_paint(before: Ground, after: Ground) -> Ground {
 
 const itself_and_sides = [(0, 0), (-1, 0), (1, 0), (0, -1), (0, 1)]
 
-// A flood fill that clears a row's run at a time, and notes where runs begin above and below it.
 // Only its proof reads `before` and `after`.
 fn wipe_shape(edit rest: Ground, column: Int, row: Int, before: Ground, after: Ground) {
   proved require lacks_only_touched(rest, before, after), is_touched(before, after, column, row)
   claim lacks_only_touched(rest, before, after)
 
-  ink = rest.ink(column, row)
-  if ink == bare { return }
-
-  var pending: List<(Int, Int)> = [(column, row)]
-  while pending.pop() is some((start, y)) {
-    invariant lacks_only_touched(rest, before, after)
-    invariant every cell in pending { is_touched(before, after, cell.0, cell.1) }
-
-    if rest.ink(start, y) != ink { continue }
-    var left = start, right = start + 1
-    while rest.ink(left - 1, y) == ink {
-      invariant left <= start
-        and every x in left..right { after.ink(x, y) == ink and is_touched(before, after, x, y) }
-
-      proof touch_spreads(before, after, left, y, left - 1, y)
-      left -= 1
-    }
-
-    while rest.ink(right, y) == ink {
-      invariant right > start
-        and every x in left..right { after.ink(x, y) == ink and is_touched(before, after, x, y) }
-
-      proof touch_spreads(before, after, right - 1, y, right, y)
-      right += 1
-    }
-
-    for x in left..right { rest.paint(x, y, bare) }
-
-    for next in [y - 1, y + 1] {
-      for x in left..right {
-        proof touch_spreads(before, after, x, y, x, next)
-        begins_run = x == left or rest.ink(x - 1, next) != ink
-        if begins_run and rest.ink(x, next) == ink { pending.push((x, next)) }
-      }
-    }
-  }
+  if rest.ink(column, row) != bare { flood(edit rest, column, row, bare) }
 }
 
 // A change touches the cells beside it, and a touch spreads from a cell to the rest of its shape.
