@@ -52,6 +52,12 @@ pub fn Foam.with_ground(self, take ground: Frozen<Ground>) -> Foam {
   Foam { ..self, ground }
 }
 
+// The same circles, on cells whose paint may be another. Each takes its color afresh.
+pub fn Foam.recolored(self, take ground: Frozen<Ground>) -> Foam {
+  bubbles = @circles().map(circle => Bubble { circle, pot: commonest_pot(ground.value, circle) })
+  Foam { ground, budget: @budget, bubbles }
+}
+
 // How many more bubbles the budget allows.
 pub fn Foam.spare(self) -> Size { @budget - @bubbles.size }
 

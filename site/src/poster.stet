@@ -5,7 +5,7 @@ import ./circle { Circle, are_apart, cell_ticks, in_cells }
 import ./detail { Detail }
 import ./disc { disc_of }
 import ./foam { Foam, first_fill, four_fifths, least_popped_radius }
-import ./ground { Ground, bare, ink_of, stays_in_area }
+import ./ground { Ground, Pot, bare, ink_of, stays_in_area }
 import ./hiding { Hidden, divided, hidden_ink, is_in, reunited }
 import ./layout { Layout, clears_margin }
 import ./marks { Mark }
@@ -13,6 +13,7 @@ import ./packing { pack, refill, worthiest_first }
 import ./paints { Paints }
 import ./point { Point }
 import ./repainting { repainted, spares_untouched }
+import ./shapes { flood }
 
 pub const least_budget = 50
 pub const most_budget = 3000
@@ -21,7 +22,8 @@ pub type Budget = Int where least_budget <= it <= most_budget
 // This is a percentage of the paint.
 const least_good_coverage = 80
 
-// A mark or a pop makes a poster its maker's own work, until there's no paint left to lose.
+// A mark, a pop or a recoloring makes a poster its maker's own work, until there's no paint left to
+// lose.
 pub type Poster {
   pub readonly foam: Foam,
   pub readonly hidden: Hidden,
@@ -123,6 +125,19 @@ pub fn Poster.with_mark(self, mark: Mark) -> Poster? {
   if ground == @foam.ground.value { return none }
   foam = repainted(@foam, Frozen.of(ground), @detail)
   Poster { ..self, foam, holds_own_work: foam.ground.has_paint() or @hidden.has_paint() }
+}
+
+pub type NothingToRecolor = no_paint | same_paint
+
+// Gives a pot's paint to the whole shape that a cell is in, and packs nothing afresh.
+pub fn Poster.with_recoloring(self, column: Int, row: Int, pot: Pot) -> Poster {
+  was = @foam.ground.ink(column, row)
+  if was == bare { fail NothingToRecolor.no_paint }
+  if was == pot { fail NothingToRecolor.same_paint }
+
+  var ground = copy @foam.ground.value
+  flood(edit ground, column, row, pot)
+  Poster { ..self, foam: @foam.recolored(Frozen.of(ground)), holds_own_work: true }
 }
 
 spec fn hides_and_reveals_nothing(poster: Poster, layout: Layout) -> Bool {

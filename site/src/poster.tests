@@ -1,4 +1,5 @@
 import crc
+import ./circle { cell_of }
 import ./examples { Example }
 import ./ground { Ink, bare }
 import ./helpers { are_touching, box, circle_at, paint_box, stroke }
@@ -346,6 +347,56 @@ test "own work lasts while any paint is hidden" {
   expect not erased.foam.ground.has_paint() and erased.holds_own_work
 }
 
+test "recoloring needs a usable cell that has another paint" {
+  framed = poster_of([stroke(2, 100, [(0, 400), (400, 400)])], 100)
+    .with_layout(Layout { size: :a4, margin: 21 })
+  for (column, row) in [(400, 100), (79, 400), (-5000, 5000)] {
+    expect framed.with_recoloring(column, row, 7) fails NothingToRecolor.no_paint
+  }
+
+  expect framed.with_recoloring(80, 400, 2) fails NothingToRecolor.same_paint
+  expect framed.with_recoloring(80, 400, 7).count_of(7) == framed.foam.bubbles.size
+}
+
+test "recoloring keeps every circle, even once pops have spent the budget" {
+  var spent = poster_of(Example.sunset.marks(), 100)
+  for seed in 0..8 { spent = spent.after_pop(0, seed) }
+  after = spent.with_recoloring(297, 320, 8)
+  expect spent.foam.spare() == 0 and after.foam.circles() == spent.foam.circles()
+  expect spent.count_of(2) > 5 and after.count_of(2) == 0
+}
+
+test "a bubble across a border takes the paint that covers most of it after a recoloring" {
+  // The bubble's center is on the middle stripe. From the left, they have 37%, 25% and 37% of it.
+  var ground = box(0, 0, 40, 100)
+  paint_box(edit ground, 40, 0, 60, 100, 2)
+  paint_box(edit ground, 60, 0, 100, 100, 3)
+  var foam = Foam(Frozen.of(ground), 100)
+  foam.add(circle_at(50, 50, 50))
+  striped = Poster { ..poster_of([], 100), foam }
+
+  (column, pot, color) = each((50, 4, 1), (50, 3, 3), (0, 2, 2), (0, 4, 3), (99, 4, 1))
+  expect striped.count_of(1) == 1 and striped.with_recoloring(column, 50, pot).count_of(color) == 1
+}
+
+test "hidden paint isn't recolored, and doesn't join the two ends of a shape" {
+  hook = stroke(2, 40, [(300, 200), (30, 200), (30, 600), (300, 600)])
+  framed = poster_of([hook], 100).with_layout(Layout { size: :a4, margin: 21 })
+  whole = framed.with_recoloring(300, 200, 7).with_layout(Layout {}).foam.ground
+  inks = [(80, 200), (79, 200), (30, 400), (300, 600)].map(((x, y)) => whole.ink(x, y))
+  expect inks == [7, 2, 2, 2]
+}
+
+test "a recolored shape is ordinary paint, and makes one shape with its like beside it" {
+  (upper, lower) = ([(100, 300), (700, 300)], [(100, 390), (700, 390)])
+  joined =
+    poster_of([stroke(1, 100, upper), stroke(2, 100, lower)], 200).with_recoloring(400, 400, 1)
+  painted = poster_of([stroke(1, 100, upper), stroke(1, 100, lower)], 200)
+  expect joined.holds_own_work
+    and joined.with_detail(:crisp).foam == painted.with_detail(:crisp).foam
+  expect joined.with_recoloring(400, 400, 5).count_of(5) == 160
+}
+
 // Marks lie on a coarse grid, which runs past the sheets, so that they often cross and meet an
 // edge.
 type Spot = Int where -3 <= it <= 11
@@ -354,6 +405,7 @@ type Width = Int where 1 <= it <= 20
 type Step =
   | brush(ink: Ink, width: Width, from: (Spot, Spot), to: (Spot, Spot))
   | pop(which: u8, seed: u8)
+  | recolor(which: u8, pot: Pot)
   | budget(Budget)
   | detail(Detail)
   | layout(Layout)
@@ -364,12 +416,16 @@ fn Poster.after_step(self, step: Step) -> Poster {
       mark = stroke(ink, width * 8, [from, to].map(((x, y)) => (x * 97, y * 97)))
       @with_mark(mark) else self
     }
-    :pop(_, _) if @foam.bubbles.is_empty() => self
+    :pop(_, _) | :recolor(_, _) if @foam.bubbles.is_empty() => self
     :pop(which, seed) => {
       index = Int(which) % @foam.bubbles.size
       after = @with_pop(index, seed) else return self
       expect percent_refilled(@foam.bubbles[index].circle, new_circles(self, after)) >= 45
       after
+    }
+    :recolor(which, pot) => {
+      circle = @foam.bubbles[Int(which) % @foam.bubbles.size].circle
+      @with_recoloring(cell_of(circle.x), cell_of(circle.y), pot) catch :same_paint { self }
     }
     :budget(budget) => @with_budget(budget)
     :detail(level) => @with_detail(level)
