@@ -97,8 +97,8 @@ h1 { margin: 0 auto 0 0; font-size: 1.35rem; font-weight: 800; letter-spacing: -
 }
 
 .toolbox { grid-area: tools }
-.tools { display: grid; grid-template-columns: 1fr 1fr; gap: 0.5rem }
-.tools button { flex-direction: column; gap: 0.25rem; height: auto; padding: 0.7rem 0 }
+.tools { display: flex; flex-wrap: wrap; gap: 0.5rem }
+.tools button { flex: 1 1 30%; flex-direction: column; gap: 0.25rem; height: auto; padding: 0.7rem 0 }
 .tools svg { width: 1.4rem; height: 1.4rem }
 .tools [aria-pressed="true"] { border-color: var(--strong); background: var(--strong); color: var(--card) }
 
@@ -164,7 +164,8 @@ h1 { margin: 0 auto 0 0; font-size: 1.35rem; font-weight: 800; letter-spacing: -
   }
 
   .hint { margin-bottom: 0.7rem }
-  .tools { grid-template-columns: repeat(4, 1fr) }
+  .tools { flex-wrap: nowrap; gap: 0.25rem }
+  .tools button { min-width: min-content; padding-inline: 0.15rem; font-size: 0.75rem }
   .pots { grid-template-columns: repeat(8, 1fr); gap: 0.5rem }
 
   /* The coverage is often below the window here, so with a warning it waits at the window's foot.
@@ -187,7 +188,7 @@ h1 { margin: 0 auto 0 0; font-size: 1.35rem; font-weight: 800; letter-spacing: -
   .toolbox { margin-bottom: 0.75rem }
 }
 
-/* Upright, the sheet leaves room for the four tools. It only grows taller than a square would be
+/* Upright, the sheet leaves room for the five tools. It only grows taller than a square would be
    where there's room for the warning below them too. */
 @media (max-width: 62rem) and (orientation: portrait) {
   .app { --tallest: clamp(100svh - 20rem, 100vw - 1.5rem, 100svh - 15.5rem) }

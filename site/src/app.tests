@@ -158,6 +158,7 @@ test "the help opens and closes" {
   expect tab.is_visible("How it works")
   expect tab.has_text(css(".help"), "popping is best left until the painting is done")
   expect tab.has_text(css(".help"), "Paint that no longer fits is hidden and kept")
+  expect tab.has_text(css(".help"), "press on a shape to give all of it that paint")
   tab.click("Got it")
   expect not tab.is_visible("How it works")
 }

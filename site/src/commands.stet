@@ -17,6 +17,7 @@ pub const listed: List<Command<Action>> = [
   Command { id: :tool(:shape), label: "Shape", keys: "s" },
   Command { id: :tool(:eraser), label: "Eraser", keys: "e" },
   Command { id: :tool(:pin), label: "Pop", keys: "p" },
+  Command { id: :tool(:recolor), label: "Recolor", keys: "r" },
   Command { id: :resize(-10), label: "Smaller brush", keys: "[" },
   Command { id: :resize(10), label: "Larger brush", keys: "]" },
   Command { id: :undo, label: "Undo", keys: "mod+z" },

@@ -10,6 +10,7 @@ pub table Tool | label: Str | hint: Str {
   shape        | "Shape"    | "Drag around an outline, and let go to fill it."
   eraser       | "Eraser"   | "Drag to take paint away. What's left fills again."
   pin          | "Pop"      | "Pop a bubble to refill its space. The rest stay put."
+  recolor      | "Recolor"  | "Press on a shape to give it the chosen paint."
 }
 
 pub const thinnest = 10
@@ -35,7 +36,7 @@ pub fn choose_tool(chosen: Tool) {
 // Someone who picks a color means to paint with it.
 pub fn choose_pot(chosen: Pot) {
   @pot = chosen
-  if @tool != :shape { @tool = :brush }
+  if @tool is not (:shape | :recolor) { @tool = :brush }
 }
 
 pub fn set_width(wanted: Int) { @width = wanted.clamp(thinnest, widest) }
@@ -46,6 +47,7 @@ pub fn press(at: Point) {
     :shape => Mark { style: :shape, ink: @pot, path: [at] }
     :eraser => Mark { style: :stroke(F64(@width)), ink: bare, path: [at] }
     :pin => return pop_at(at)
+    :recolor => return recolor_at(at)
   }
 }
 
@@ -55,6 +57,22 @@ pub fn target_at(point: Point) -> Size? { studio.current.bubble_at(point, pin_sl
 fn pop_at(point: Point) {
   index = target_at(point) else return
   if not studio.pop(index) { toasts.show("That bubble is too small to pop.") }
+}
+
+fn recolor_at(point: Point) {
+  sheet = studio.current.layout.sheet()
+  studio.recolor(cell_at(point.x, sheet.right), cell_at(point.y, sheet.bottom), @pot) catch why {
+    toasts.show(match why {
+      :no_paint => "There's no paint there to recolor."
+      :same_paint => "That shape already has this paint."
+    })
+  }
+}
+
+// A column or a row. The keys stop right on the sheet's far edge, which goes with its last cell.
+fn cell_at(position: F64, far_edge: Int) -> Int {
+  if position == F64(far_edge) { return far_edge - 1 }
+  position.floor().to_int() else panic("the tool is at a finite place")
 }
 
 pub fn drag(to: Point, is_straight: Bool) {

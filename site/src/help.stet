@@ -16,6 +16,12 @@ pub view Help(on.close) {
       "by dropping small bubbles, refills among them. So popping is best left until the painting "
       "is done."
     </p>
+    <h2>"Recoloring"</h2>
+    <p>
+      "Choose Recolor and a paint, and press on a shape to give all of it that paint. A shape is a "
+      "patch of one paint that's joined side to side. Its bubbles stay just where they are, refills "
+      "included. Other shapes keep their paint, and so does whatever is hidden."
+    </p>
     <h2>"Printing"</h2>
     <p>
       "Print size chooses the paper, and Portrait or Landscape turns it. Square is 16 × 16 in. "

@@ -1,6 +1,9 @@
 // Steps and questions for the page's tests. Places and sizes are in cells, from the top left of the
 // sheet as it then is.
+import json
 import test_tabs { BrowserTab, css, open_tab }
+import ./runs { Run }
+import ./stored { Stored }
 
 pub fn blank_tab() -> BrowserTab {
   tab = open_tab("/")
@@ -62,6 +65,10 @@ pub fn saved_svg(tab: BrowserTab) -> Text {
 // Saves an SVG, and gives its line for each circle.
 pub fn saved_circles(tab: BrowserTab) -> List<Text> {
   saved_svg(tab).lines().filter(line => line.contains("<circle")).map(line => Text(line))
+}
+
+pub fn stored_paint(tab: BrowserTab) -> List<Run> {
+  json.decode<Stored>(tab.stored(:local, "poster") else panic("it's stored")).paint
 }
 
 pub data Drawn { x: F64, y: F64, radius: F64, color: Text }

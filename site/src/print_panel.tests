@@ -1,11 +1,8 @@
-import json
 import test_tabs { BrowserTab, css, open_tab }
 import ./page_helpers {
   Drawn, all_drawn, blank_tab, bubble_count, click_bubble, drag_along, drawn, hold_along,
-  saved_circles, saved_svg, sheet_cells, to_tick,
+  saved_circles, saved_svg, sheet_cells, stored_paint, to_tick,
 }
-import ./runs { Run }
-import ./stored { Stored }
 
 with test_tabs
 
@@ -16,10 +13,6 @@ fn says_kept(tab: BrowserTab) -> Bool {
 fn settings(tab: BrowserTab) -> Text {
   turned = tab.texts(css(".print [aria-pressed=true]")).join("")
   "{tab.value("Print size")} {turned} {tab.value("Margin")}"
-}
-
-fn stored_paint(tab: BrowserTab) -> List<Run> {
-  json.decode<Stored>(tab.stored(:local, "poster") else panic("it's stored")).paint
 }
 
 fn moved(bubbles: [Drawn], across: F64, down: F64) -> List<Drawn> {

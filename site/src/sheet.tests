@@ -147,7 +147,7 @@ const windows = [
   (340, 600), (375, 553), (390, 664), (568, 320), (844, 390), (768, 1024), (1280, 800), (1100, 420),
 ]
 
-test "the sheet has the paper's shape and fits the window, and upright so do the four tools" {
+test "the sheet has the paper's shape and fits the window, and upright so do the five tools" {
   set_time_limit(5m)
   tab = open_blank_tab()
   tab.add_touch_screen()
@@ -169,6 +169,7 @@ test "the sheet has the paper's shape and fits the window, and upright so do the
       expect sheet.y >= 0.0 and sheet.y + sheet.height <= F64(height)
       expect not tab.overflows_horizontally(css("html"))
       if height > width { expect tools.y + tools.height <= F64(height) }
+      expect not tab.overflows_horizontally(css(".tools"))
     }
   }
 }

@@ -6,6 +6,7 @@ import ./area { Area, everywhere, square_sheet }
 import ./detail { Detail }
 import ./examples { Example }
 import ./foam { Bubble }
+import ./ground { Pot }
 import ./layout { Layout }
 import ./marks { Mark }
 import ./paints { Paints, Scheme }
@@ -89,6 +90,12 @@ pub fn pop(index: Size) -> Bool {
   @bursting = @current.foam.bubbles[index]
   change_to(next)
   true
+}
+
+// Paint that's still wet goes, or it would show the old color.
+pub fn recolor(column: Int, row: Int, pot: Pot) {
+  change_to(@current.with_recoloring(column, row, pot))
+  show_wet([])
 }
 
 pub fn set_budget(budget: Budget) {

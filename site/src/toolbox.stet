@@ -42,6 +42,7 @@ view ToolIcon(tool: Tool) {
     :shape => <Icon name={icons.lasso}/>
     :eraser => <Icon name={icons.eraser}/>
     :pin => <Icon name={icons.pin}/>
+    :recolor => <Icon name={icons.paint_bucket}/>
   }
 }
 

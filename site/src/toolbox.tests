@@ -27,9 +27,10 @@ test "a scheme changes the paper and every color, but moves nothing" {
   expect tab.value("Paper") == "#f7efdf"
 }
 
-test "picking a color puts down the eraser or the pin, but not the shape tool" {
+test "picking a color puts down the eraser or the pin, but not Shape or Recolor" {
   tab = open_tab("/")
-  (tool, then) = each(("Eraser", "Brush"), ("Pop", "Brush"), ("Shape", "Shape"))
+  (tool, then) =
+    each(("Eraser", "Brush"), ("Pop", "Brush"), ("Shape", "Shape"), ("Recolor", "Recolor"))
   tab.click(tool)
   tab.click("Paint 5")
   expect tab.texts(css(".tools [aria-pressed=true]")) == [then]
