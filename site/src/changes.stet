@@ -1,7 +1,7 @@
 // Which shapes a mark has touched.
 import ./area { least_edge, most_edge }
 import ./ground { Ground, bare, ink_of }
-import ./shapes { flood }
+import ./shapes { Walk, flood, leads_to }
 
 // Whether a cell's shape has changed, or borders on anything that has.
 pub spec fn is_touched(before: Ground, after: Ground, column: Int, row: Int) -> Bool {
@@ -11,9 +11,6 @@ pub spec fn is_touched(before: Ground, after: Ground, column: Int, row: Int) -> 
     leads_to_change(before, after, ink_of(after, column, row), column, row, walk.steps)
   }
 }
-
-// Unlike an Int, this has no limit.
-spec data Walk { steps: Int }
 
 // Whether a walk of this many steps, each from a cell of this ink, can end on a changed cell.
 spec fn leads_to_change(
@@ -70,7 +67,51 @@ fn wipe_shape(edit rest: Ground, column: Int, row: Int, before: Ground, after: G
   proved require lacks_only_touched(rest, before, after), is_touched(before, after, column, row)
   claim lacks_only_touched(rest, before, after)
 
-  if rest.ink(column, row) != bare { flood(edit rest, column, row, bare) }
+  if rest.ink(column, row) == bare { return }
+
+  prove every x: Int {
+    every y: Int {
+      every walk: Walk {
+        if leads_to(rest, column, row, x, y, walk.steps) { is_touched(before, after, x, y) }
+      }
+    }
+  } by {
+    touch_follows_walk(rest, before, after, column, row, x, y, walk.steps)
+  }
+
+  flood(edit rest, column, row, bare)
+}
+
+// A walk on the paint that's left is a walk on the new ground too.
+proof fn touch_follows_walk(
+  rest: Ground,
+  before: Ground,
+  after: Ground,
+  column: Int,
+  row: Int,
+  x: Int,
+  y: Int,
+  steps: Int,
+) {
+  require lacks_only_touched(rest, before, after), is_touched(before, after, column, row)
+  require ink_of(rest, column, row) != bare
+  claim if leads_to(rest, column, row, x, y, steps) { is_touched(before, after, x, y) }
+  decreases max(steps, 0)
+
+  if steps > 0 and leads_to(rest, column, row, x, y, steps) {
+    (next_x, next_y) = if leads_to(rest, column, row, x - 1, y, steps - 1) {
+      (x - 1, y)
+    } else if leads_to(rest, column, row, x + 1, y, steps - 1) {
+      (x + 1, y)
+    } else if leads_to(rest, column, row, x, y - 1, steps - 1) {
+      (x, y - 1)
+    } else {
+      (x, y + 1)
+    }
+
+    touch_follows_walk(rest, before, after, column, row, next_x, next_y, steps - 1)
+    touch_spreads(before, after, next_x, next_y, x, y)
+  }
 }
 
 // A change touches the cells beside it, and a touch spreads from a cell to the rest of its shape.

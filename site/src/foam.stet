@@ -1,8 +1,10 @@
 // The bubbles on a poster, and the rules that they keep. Other files only propose circles. This one
 // decides which are let in, and what color each is.
 import ./circle { Circle, are_apart, cell_ticks }
-import ./ground { Ground, Pot, have_same_paint, is_on_paint, same_paint_supports_alike }
-import ./survey { commonest_pot, covers_most, same_paint_gives_same_color }
+import ./ground {
+  Ground, Pot, have_same_outline, have_same_paint, is_on_paint, same_outline_supports_alike,
+}
+import ./survey { are_alike_under, commonest_pot, covers_most, same_paint_gives_same_color }
 
 // A bubble that's one cell wide is about a pixel on the screen, and four in a saved PNG.
 pub const least_refill_radius = cell_ticks / 2
@@ -45,7 +47,7 @@ pub fn Foam.with_ground(self, take ground: Frozen<Ground>) -> Foam {
     is_on_paint(ground.value, bubble.circle)
       and covers_most(ground.value, bubble.circle, bubble.pot)
   } by {
-    same_paint_supports_alike(@ground.value, ground.value, bubble.circle)
+    same_outline_supports_alike(@ground.value, ground.value, bubble.circle)
     same_paint_gives_same_color(@ground.value, ground.value, bubble.circle, bubble.pot)
   }
 
@@ -54,6 +56,24 @@ pub fn Foam.with_ground(self, take ground: Frozen<Ground>) -> Foam {
 
 // The same circles, on cells whose paint may be another. Each takes its color afresh.
 pub fn Foam.recolored(self, take ground: Frozen<Ground>) -> Foam {
+  proved require have_same_outline(@ground.value, ground.value)
+  claim result.ground == ground and result.budget == @budget and result.circles() == @circles()
+  claim every i, bubble in @bubbles {
+    if are_alike_under(@ground.value, ground.value, bubble.circle) { result.bubbles[i] == bubble }
+  }
+
+  prove every bubble in @bubbles {
+    is_on_paint(ground.value, bubble.circle)
+      and if are_alike_under(@ground.value, ground.value, bubble.circle) {
+        covers_most(ground.value, bubble.circle, bubble.pot)
+      }
+  } by {
+    same_outline_supports_alike(@ground.value, ground.value, bubble.circle)
+    if are_alike_under(@ground.value, ground.value, bubble.circle) {
+      same_paint_gives_same_color(@ground.value, ground.value, bubble.circle, bubble.pot)
+    }
+  }
+
   bubbles = @circles().map(circle => Bubble { circle, pot: commonest_pot(ground.value, circle) })
   Foam { ground, budget: @budget, bubbles }
 }

@@ -141,15 +141,24 @@ pub spec fn is_on_paint(ground: Ground, circle: Circle) -> Bool {
   }
 }
 
-pub proof fn same_paint_supports_alike(a: Ground, b: Ground, circle: Circle) {
-  require have_same_paint(a, b), is_on_paint(a, circle)
+// Whether the same cells have paint in both, whatever its color is.
+pub spec fn have_same_outline(a: Ground, b: Ground) -> Bool {
+  every column: Int {
+    every row: Int {
+      (ink_of(a, column, row) == bare) == (ink_of(b, column, row) == bare)
+    }
+  }
+}
+
+pub proof fn same_outline_supports_alike(a: Ground, b: Ground, circle: Circle) {
+  require have_same_outline(a, b), is_on_paint(a, circle)
   claim is_on_paint(b, circle)
 
   prove every x: Int {
-    every y: Int { ink_at(a, x, y) == ink_at(b, x, y) }
+    every y: Int { (ink_at(a, x, y) == bare) == (ink_at(b, x, y) == bare) }
   } by {
-    prove ink_of(a, x.floor_div(cell_ticks), y.floor_div(cell_ticks))
-      == ink_of(b, x.floor_div(cell_ticks), y.floor_div(cell_ticks))
+    (column, row) = (x.floor_div(cell_ticks), y.floor_div(cell_ticks))
+    prove (ink_of(a, column, row) == bare) == (ink_of(b, column, row) == bare)
   }
 }
 

@@ -13,7 +13,8 @@ import ./packing { pack, refill, worthiest_first }
 import ./paints { Paints }
 import ./point { Point }
 import ./repainting { repainted, spares_untouched }
-import ./shapes { flood }
+import ./shapes { flood, is_joined }
+import ./survey { are_alike_under }
 
 pub const least_budget = 50
 pub const most_budget = 3000
@@ -131,6 +132,34 @@ pub type NothingToRecolor = no_paint | same_paint
 
 // Gives a pot's paint to the whole shape that a cell is in, and packs nothing afresh.
 pub fn Poster.with_recoloring(self, column: Int, row: Int, pot: Pot) -> Poster {
+  spec had = @foam.ground.value
+  claim fails == (ink_of(had, column, row) == bare or ink_of(had, column, row) == pot)
+  claim if succeeds {
+    has_settings_of(result, self) and result.hidden == @hidden and result.holds_own_work
+  }
+
+  // No bubble is moved, resized, added or dropped.
+  claim if succeeds { result.foam.circles() == @foam.circles() }
+
+  // The whole shape has the new paint, and every other cell is as it was, hidden or not.
+  claim if succeeds {
+    every x: Int {
+      every y: Int {
+        paint_on(result, x, y)
+          == if is_joined(had, column, row, x, y) { pot } else { paint_on(self, x, y) }
+      }
+    }
+  }
+
+  // A bubble keeps its color unless some of the paint under it has changed.
+  claim if succeeds {
+    every i, bubble in @foam.bubbles {
+      if are_alike_under(had, result.foam.ground.value, bubble.circle) {
+        result.foam.bubbles[i] == bubble
+      }
+    }
+  }
+
   was = @foam.ground.ink(column, row)
   if was == bare { fail NothingToRecolor.no_paint }
   if was == pot { fail NothingToRecolor.same_paint }

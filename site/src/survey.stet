@@ -1,7 +1,7 @@
 // Which paint covers most of a circle's ground. Areas are in square ticks.
 import ./area { least_edge, most_edge }
 import ./circle { Circle, cell_of }
-import ./ground { Ground, Pot, have_same_paint, ink_of, pot_count }
+import ./ground { Ground, Pot, ink_of, pot_count }
 import ./overlap {
   Place, cell_area, count_overlap, covers_cell, distance_to_cell, overlap, overlap_beyond_reach,
   overlap_off_the_rim, reaches_into,
@@ -30,9 +30,18 @@ pub spec fn covers_most(ground: Ground, circle: Circle, pot: Pot) -> Bool {
   }
 }
 
-// A circle's color depends only on the paint, and not on the area that it's kept in.
+// Whether each cell that the circle has any of has the same ink in both.
+pub spec fn are_alike_under(a: Ground, b: Ground, circle: Circle) -> Bool {
+  every column in least_edge..most_edge {
+    every row in least_edge..most_edge {
+      overlap(circle, column, row) == 0 or ink_of(a, column, row) == ink_of(b, column, row)
+    }
+  }
+}
+
+// A circle's color depends only on the paint under it, and not on the area that it's kept in.
 pub proof fn same_paint_gives_same_color(a: Ground, b: Ground, circle: Circle, pot: Pot) {
-  require have_same_paint(a, b)
+  require are_alike_under(a, b, circle)
   claim covers_most(a, circle, pot) == covers_most(b, circle, pot)
 
   prove every ink in 1..=pot_count { share(a, circle, ink) == share(b, circle, ink) }
