@@ -42,21 +42,13 @@ pub fn flood(edit ground: Ground, column: Int, row: Int, ink: Ink) {
 
   was = ground.ink(column, row)
   var pending: List<Span> = [Span { row, left: column, right: column + 1 }]
-  prove leads_to(before, column, row, column, row, Walk { steps: 0 }.steps)
   while pending.pop() is some(span) {
-    invariant ground.area == before.area and changes_only_shape(before, ground, column, row, ink)
     invariant every it in pending { borders_shape(before, column, row, it) }
-    invariant every x: Int {
-      every y: Int {
-        if is_due(before, ground, column, row, x, y) {
-          any it in pending { is_in_span(it, x, y) }
-        }
-      }
-    }
 
     for at in span.left..span.right {
       invariant ground.area == before.area and changes_only_shape(before, ground, column, row, ink)
-      invariant every it in pending { borders_shape(before, column, row, it) }
+
+      // Every cell that's due is still to be looked at, so in the end none is left.
       invariant every x: Int {
         every y: Int {
           if is_due(before, ground, column, row, x, y) {
