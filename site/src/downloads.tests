@@ -107,6 +107,15 @@ test "the PNG is 3,200 pixels square, and shows the sheet's bubbles on its paper
   }))
 }
 
+test "the PNG has a recolored shape's new color" {
+  set_time_limit(3m)
+  tab = open_tab("/")
+  tab.click("Blank sheet")
+  drag_along(tab, [(400, 400)])
+  for key in ["r", "6", "space"] { tab.press(key) }
+  expect read_png(saved_png(tab)).pixel(1600, 1600) == pixel_of("#2fc99a")
+}
+
 test "on a turned sheet with a margin, the PNG has its circles where the SVG does" {
   set_time_limit(3m)
   tab = open_tab("/")

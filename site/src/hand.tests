@@ -119,8 +119,8 @@ test "a press in a gap recolors its half of a cut stroke, beneath the bubbles to
     bubbles.all(it => (it.x - F64(x)).hypot(it.y - 352.0) > it.radius + 0.5)
   }) else panic("there's a gap")
 
-  recolor(tab, 7, gap, 352)
   tab.click("Show the paint beneath")
+  recolor(tab, 7, gap, 352)
   (left, right) = (
     tab.bounding_box(css(".ground [fill^='{blue}']")),
     tab.bounding_box(css(".ground [fill^='{yellow}']")),
