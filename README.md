@@ -73,7 +73,7 @@ It's written in Stet, whose web pages are experimental. It has only been tried i
   sight with it.
 - The poster is kept in the browser between visits. Undo goes back 60 steps, within one visit.
 - The keys can paint, pop and recolor too, and Shift makes an arrow move by one cell. `?` lists
-  them.
+  them. They stop right on the sheet's edges, where Recolor takes the last cell that's on it.
 
 ## The rules
 
@@ -102,12 +102,16 @@ decides which are let in. That goes for a poster that's read back from storage t
 - A pop leaves every other bubble's place, size and color as they were. It puts back at least one
   bubble, and never the popped one. Each new one takes some of its space, and is at least a cell
   wide. A pop is refused just when its bubble is under 1.3 cells wide.
+- A recoloring never moves, resizes, adds or drops a bubble. It gives the chosen paint to every cell
+  of one shape, and changes no other cell, hidden or not. A bubble keeps its color unless some of
+  the paint under it has changed. A recoloring is refused just when its cell is bare, isn't usable
+  or has that paint already. Which of the two reasons the page gives is only tested.
 - Raising the budget leaves every bubble as it was. Lowering it adds none and changes none, and
   drops only as many as bring the count down to four fifths of it.
-- A mark, a pop, and a change of detail, size, orientation or margin all keep the chosen budget and
-  the paints' colors.
-- A mark, a pop, and a change of budget or detail all keep the size, the orientation, the margin and
-  the hidden paint.
+- A mark, a pop, a recoloring, and a change of detail, size, orientation or margin all keep the
+  chosen budget and the paints' colors.
+- A mark, a pop, a recoloring, and a change of budget or detail all keep the size, the orientation,
+  the margin and the hidden paint.
 - A change of size, orientation or margin leaves the paint on every cell as it was, hidden or not.
   If it hides and reveals none, every bubble keeps its place, size and color. Otherwise it keeps the
   next rule, as a mark would.
@@ -117,9 +121,9 @@ decides which are let in. That goes for a poster that's read back from storage t
   takes space from a bubble that the mark disturbed. A shape is a connected patch of one paint, a
   bubble belongs to the one under its center, and a mark touches a shape by changing a cell in it or
   beside it.
-- A pop makes a poster your own work, and so does a mark, unless it leaves no paint, not even
-  hidden paint. A change of budget, detail, size, orientation or margin doesn't alter that, and a
-  picture to start from isn't your work.
+- A pop or a recoloring makes a poster your own work, and so does a mark, unless it leaves no paint,
+  not even hidden paint. A change of budget, detail, size, orientation or margin doesn't alter that,
+  and a picture to start from isn't your work.
 
 **Proved,** for the question and the warning:
 
@@ -148,6 +152,8 @@ is left out if it fails. So the search itself isn't proved.
 - That counting squares agrees with a circle's true area. In the tests, the chosen paint never
   trails another by over 0.2% of the circle, or 0.5% if its radius is between half a cell and one.
 - That a gesture paints the right cells, and that a click pops the bubble under it.
+- That Recolor acts on the cell under the tool, and only on the press, that it's one step of Undo
+  and a refusal is none, and that it goes through a reload and to another tab.
 - That the page, the SVG and the PNG show the circles that the rules accepted. Two PNGs are
   compared pixel by pixel, apart from the blended pixels on the rims.
 - That the saved files have the paper's size and resolution, with the design in the middle.
@@ -170,7 +176,7 @@ It's all in site/src.
 
 | Part | Files |
 |-|-|
-| The proved rules | area, layout, circle, overlap, ground, survey, foam, paints |
+| The proved rules | area, layout, circle, overlap, ground, shapes, survey, foam, paints |
 | The proved changes | poster, hiding, repainting, changes |
 | The search | packing, room, middles, detail, disc, point |
 | Gestures and pictures | marks, examples |
