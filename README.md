@@ -77,25 +77,22 @@ It's written in Stet, whose web pages are experimental. It has only been tried i
 
 ## The rules
 
-The paint is a grid of cells, which "Show the paint beneath" draws. They're numbered from the top
-left of the middle 800 by 800, so a cell keeps its number on every sheet. Circles are measured in
-whole hundredths of a cell. The search only proposes them, and `Foam`, in site/src/foam.stet,
-decides which are let in. That goes for a poster that's read back from storage too.
+The paint is a grid of cells, which "Show the paint beneath" draws. A shape is a patch of one paint
+whose cells are joined side to side. Cells are numbered from the top left of the middle 800 by 800,
+so a cell keeps its number on every sheet. Bubbles are measured in whole hundredths of a cell.
 
 **Proved,** for every poster:
 
-- No two circles overlap, so no spot is covered twice.
-- No circle spills onto a bare cell or onto hidden paint, by however little.
-- No circle reaches into the margin or off the paper, by however little.
+- No two bubbles overlap, so no spot is covered twice.
+- No bubble spills onto a bare cell or onto hidden paint, by however little.
+- No bubble reaches into the margin or off the paper, by however little.
 - A cell is usable just when all of it is on the paper and clear of the margin. Paint is hidden just
   where its cell isn't usable. The papers' measurements are only tested.
 - The count never exceeds the budget.
-- When the paint is being filled, `Foam` refuses a circle only if it would overlap, spill or go
-  over the budget.
-- No paint covers more of a circle's ground than the one that it has, and a tie goes to the lower
-  pot. Ground is counted in squares a hundredth of a cell wide, by whether their middles are in the
-  circle.
-- No two pots hold the same color.
+- Each bubble has the paint that covers most of the area under it, and a tie goes to the paint with
+  the lower number. That area is counted in squares a hundredth of a cell wide, by whether their
+  middles are in the bubble.
+- No two of the eight paints are the same color.
 
 **Proved,** for every change of these kinds:
 
@@ -105,40 +102,45 @@ decides which are let in. That goes for a poster that's read back from storage t
 - A recoloring never moves, resizes, adds or drops a bubble. It gives the chosen paint to every cell
   of one shape, and changes no other cell, hidden or not. A bubble keeps its color unless some of
   the paint under it has changed. A recoloring is refused just when its cell is bare, isn't usable
-  or has that paint already. Which of the two reasons the page gives is only tested.
+  or has that paint already. Which reason the page gives is only tested.
 - Raising the budget leaves every bubble as it was. Lowering it adds none and changes none, and
   drops only as many as bring the count down to four fifths of it.
+- A mark touches a shape if it changes a cell in it or beside it. A bubble whose center is in an
+  untouched shape keeps its place and size, with two exceptions:
+  - It goes if it leaned over paint that was erased.
+  - It may go to share the budget, but only if the count ends at four fifths of that, which is usual
+    on a full poster. Then nothing takes its place. Each new bubble is in a touched shape, or takes
+    space from a bubble whose shape was touched or whose paint was erased.
+- A change of size, orientation or margin leaves the paint on every cell as it was, hidden or not.
+  If it hides and reveals none, every bubble keeps its place, size and color. Otherwise it keeps the
+  rule for a mark, above, so the bubbles of a shape that it cuts or extends may all change.
 - A mark, a pop, a recoloring, and a change of detail, size, orientation or margin all keep the
   chosen budget and the paints' colors.
 - A mark, a pop, a recoloring, and a change of budget or detail all keep the size, the orientation,
   the margin and the hidden paint.
-- A change of size, orientation or margin leaves the paint on every cell as it was, hidden or not.
-  If it hides and reveals none, every bubble keeps its place, size and color. Otherwise it keeps the
-  next rule, as a mark would.
-- A bubble whose shape a mark didn't touch keeps its place and size, with two exceptions. It goes if
-  it leaned over paint that was erased. And it may go to share the budget, but then the count is at
-  four fifths of that, nothing new is in its place, and every new bubble is in a touched shape or
-  takes space from a bubble that the mark disturbed. A shape is a connected patch of one paint, a
-  bubble belongs to the one under its center, and a mark touches a shape by changing a cell in it or
-  beside it.
-- A pop or a recoloring makes a poster your own work, and so does a mark, unless it leaves no paint,
-  not even hidden paint. A change of budget, detail, size, orientation or margin doesn't alter that,
-  and a picture to start from isn't your work.
+- A pop or a recoloring makes a poster your own work. So does a mark that changes some paint, unless
+  it leaves none, not even hidden paint. A change of budget, detail, size, orientation or margin
+  doesn't alter whether it's your work, and a picture to start from isn't.
 
 **Proved,** for the question and the warning:
 
-- Starting again replaces a poster that holds your own work only once the question has been answered
-  yes. This rests on Stet's experimental model of a page.
+- Starting again replaces a poster that's known to be your own work only once the question has been
+  answered yes. That it's still known after a change of colors, Undo, Redo, a reload or another tab
+  is only tested. This proof rests on Stet's experimental model of a page.
 - The budget is judged too small just when the count is at least four fifths of it and the coverage
   is under 80%. Working out the coverage, and showing the warning, are only tested.
 
-The proofs don't say which bubbles go to share the budget, or how much of a popped bubble's space is
-refilled. Apart from the question, they stop at the `Poster`, and don't cover the controls that
-change it or the views that draw it. Nor do they show that a change finishes without a panic, which
-would leave the poster as it was.
+**Where the proofs stop:**
 
-**Checked as it runs:** every circle from the search or from storage is put to the rules above, and
-is left out if it fails. So the search itself isn't proved.
+- They don't say that paint gets any bubbles, which bubbles or how many go to share the budget, or
+  how much of a popped bubble's space is refilled.
+- Apart from the question, they're about the poster itself. They don't cover the controls, Undo,
+  what's drawn, the saved files, or that a poster comes back whole after a reload.
+- They don't show that a change always finishes. One that panics leaves the poster as it was.
+
+**Checked as it runs:** the search for bubbles isn't proved, and only proposes them. Each bubble
+that it proposes, or that's read back from storage, is checked by `Foam`, in site/src/foam.stet.
+That check is proved to refuse a bubble just when it would overlap, spill or go over the budget.
 
 **Only tested:**
 
@@ -163,8 +165,8 @@ is left out if it fails. So the search itself isn't proved.
 - That the size, the orientation, the margin and hidden paint go with a poster through Undo, Redo, a
   reload and another tab, and that the page says when paint is kept.
 - That the sheet fits the window, and that the margin's line is in its place.
-- That own work goes with a poster through a change of colors, Undo, Redo, a reload and another tab,
-  that the page doesn't ask when there's none, and that "Replace" is the only yes.
+- That the page doesn't ask when there's no own work, and that "Replace" is the only yes.
+- That a change of colors moves no bubble.
 - That asking, keeping and warning change no bubble, and that the warning moves no control.
 - The count and the coverage that are shown, Undo, storage, the keys and touch.
 
