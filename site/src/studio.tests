@@ -90,12 +90,14 @@ test "the examples can be flipped through unasked, whatever the settings, and af
   expect not is_asking(tab) and tab.is_visible("Nothing is painted yet.")
 }
 
+const undo_promise = "Undo can bring it back, but Undo only goes back 60 steps, and not after you leave this page or change the poster in another tab."
+
 test "each button asks before it replaces own work, and the focus is on keeping it" {
   tab = dabbed_tab()
   for button in ["Blank sheet", "Reef fish", "Sunset sail", "Lettering"] {
     tab.click(button)
     expect is_asking(tab) and bubble_count(tab) == 1
-    expect tab.is_visible("Undo can bring it back, but only until you leave this page.")
+    expect tab.is_visible(undo_promise)
     expect tab.texts(css("dialog button")) == ["Keep it", "Replace"] and tab.is_focused("Keep it")
     tab.press("enter")
     expect not is_asking(tab) and bubble_count(tab) == 1 and tab.is_focused(button)
@@ -143,6 +145,22 @@ test "replacing is one step, keeping is none, and own work follows Undo and Redo
   tab.click("Undo")
   tab.click("Lettering")
   expect not is_asking(tab) and saved_svg(tab) == lettering
+}
+
+test "the question gives Undo's limits, and replaced work comes back after 59 steps of the margin" {
+  set_time_limit(3m)
+  tab = open_tab("/")
+  tab.click("Paint 4")
+  drag_along(tab, [(100, 100), (300, 100)])
+  before = saved_svg(tab)
+  tab.click("Blank sheet")
+  expect tab.is_visible(undo_promise)
+  tab.click("Replace")
+  for _ in 0..30 { tab.press_in("Margin", "right") }
+  for _ in 0..29 { tab.press_in("Margin", "left") }
+  expect tab.value("Margin") == "1"
+  for _ in 0..60 { tab.click("Undo") }
+  expect saved_svg(tab) == before
 }
 
 test "own work outlasts every setting, and what replaces it keeps them and isn't own work" {
