@@ -163,6 +163,47 @@ test "the question gives Undo's limits, and replaced work comes back after 59 st
   expect saved_svg(tab) == before
 }
 
+// What may happen between "Replace" and wanting the poster back.
+type Meanwhile = steps(Int) | reload | change_in_other_tab | look_in_other_tab | refusals
+
+fn go_through(tab: BrowserTab, meanwhile: Meanwhile) {
+  match meanwhile {
+    :steps(count) => for i in 0..count { tab.click(["Orchard", "Midnight"][i % 2]) }
+    :reload => tab.reload()
+    :change_in_other_tab => open_tab("/").click("Orchard")
+    :look_in_other_tab => open_tab("/").click("Help")
+    :refusals => {
+      tab.press_in(css(".sheet"), "r")
+      for _ in 0..60 { tab.press("space") }
+    }
+  }
+}
+
+// This goes only by the question's words. Replacing is itself a step.
+fn warns_of(question: Str, meanwhile: Meanwhile) -> Bool {
+  match meanwhile {
+    :steps(count) =>
+      question.words().list().filter_map(word => word.to_int()).any(most => count >= most)
+    :reload => question.contains("leave this page")
+    :change_in_other_tab => question.contains("change the poster in another tab")
+    :look_in_other_tab | :refusals => false
+  }
+}
+
+test "replaced work can be brought back just when the question said that it could" {
+  set_time_limit(3m)
+  meanwhile: Meanwhile =
+    each(:steps(59), :steps(60), :reload, :change_in_other_tab, :look_in_other_tab, :refusals)
+  tab = dabbed_tab()
+  work = tab.stored(:local, "poster")
+  tab.click("Blank sheet")
+  question = tab.texts(css("dialog p")).join(" ")
+  tab.click("Replace")
+  go_through(tab, meanwhile)
+  while tab.stored(:local, "poster") != work and tab.is_enabled("Undo") { tab.click("Undo") }
+  expect (tab.stored(:local, "poster") == work) == not warns_of(question, meanwhile)
+}
+
 test "own work outlasts every setting, and what replaces it keeps them and isn't own work" {
   tab = dabbed_tab()
   tab.type("Budget", "100")
