@@ -71,7 +71,8 @@ It's written in Stet, whose web pages are experimental. It has only been tried i
   pixels an inch for A4, A3 and Letter, and 200 for the others, and records that.
 - The sheet has the paper's shape and fits the window. On an upright phone, the five tools are in
   sight with it.
-- The poster is kept in the browser between visits. Undo goes back 60 steps, within one visit.
+- The poster is kept in the browser between visits. Undo only goes back 60 steps, and not after you
+  leave this page or change the poster in another tab. The question before "Replace" says so.
 - The keys can paint, pop and recolor too, and Shift makes an arrow move by one cell. `?` lists
   them. They stop right on the sheet's edges, where Recolor takes the last cell that's on it.
 
@@ -165,7 +166,8 @@ That check is proved to refuse a bubble just when it would overlap, spill or go 
 - That the size, the orientation, the margin and hidden paint go with a poster through Undo, Redo, a
   reload and another tab, and that the page says when paint is kept.
 - That the sheet fits the window, and that the margin's line is in its place.
-- That the page doesn't ask when there's no own work, and that "Replace" is the only yes.
+- That the page doesn't ask when there's no own work, that "Replace" is the only yes, and that Undo
+  brings replaced work back just when the question says that it can.
 - That a change of colors moves no bubble.
 - That asking, keeping and warning change no bubble, and that the warning moves no control.
 - The count and the coverage that are shown, Undo, storage, the keys and touch.

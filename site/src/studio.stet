@@ -126,7 +126,7 @@ pub action start_from(marks: List<Mark>) {
   if holds_own_work() {
     is_agreed = await dialog.confirm(
       "Replace your poster?",
-      detail: "Undo can bring it back, but only until you leave this page.",
+      detail: "Undo can bring it back, but Undo only goes back {undo_steps} steps, and not after you leave this page or change the poster in another tab.",
       accept: "Replace",
       decline: "Keep it",
       is_destructive: true,

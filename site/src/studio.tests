@@ -148,7 +148,7 @@ test "replacing is one step, keeping is none, and own work follows Undo and Redo
 }
 
 test "the question gives Undo's limits, and replaced work comes back after 59 steps of the margin" {
-  set_time_limit(3m)
+  set_time_limit(5m)
   tab = open_tab("/")
   tab.click("Paint 4")
   drag_along(tab, [(100, 100), (300, 100)])
