@@ -2,7 +2,8 @@ import test_tabs { BrowserTab, css, open_blank_tab, open_tab }
 import ./helpers { attribute }
 import ./page_helpers {
   Drawn, all_drawn, blank_tab, bubble_count, click_bubble, count_colored, drag_along, drawn,
-  saved_circles, saved_svg, stored_paint,
+  saved_circles, saved_svg, stored_paint, chosen_tool, scroll_to_top, tap_cell, tap_where,
+  touch_tab,
 }
 
 with test_tabs
@@ -209,4 +210,38 @@ test "the keys recolor from the sheet's very corners, and by the cell that the t
   tab.press("space")
   expect tab.is_visible(no_paint)
   expect stored_paint(tab).all(run => run.pot == if run.left < 0 { 4 } else { 7 })
+}
+
+fn recoloring_phone(width: Int, height: Int) -> BrowserTab {
+  tab = touch_tab(width, height)
+  tab.click("Sunset sail")
+  scroll_to_top(tab)
+  tab.tap("Recolor")
+  tab
+}
+
+test "on a phone, another paint can be chosen while the page says that the shape has this one" {
+  set_time_limit(2m)
+  tab = recoloring_phone(390, 664)
+  sun = drawn(tab, 1)
+  tap_cell(tab, 297, 320)
+  expect tab.is_visible(same_paint)
+  tap_where(tab, tab.bounding_box("Paint 4"))
+  expect tab.attribute("Paint 4", "aria-pressed") == "true"
+  tap_cell(tab, 297, 320)
+  expect sun.color == yellow and drawn(tab, 1) == Drawn { ..sun, color: red }
+}
+
+test "on a short phone, three refusals leave one message, and the tools and Undo still work" {
+  set_time_limit(2m)
+  tab = recoloring_phone(375, 553)
+  for (x, y) in [(297, 320), (560, 60), (560, 60)] { tap_cell(tab, x, y) }
+  expect tab.texts(css(".toast span")) == [no_paint]
+  for tool in Tool.all {
+    tap_where(tab, tab.bounding_box(tool.label))
+    expect chosen_tool(tab) == tool.label
+  }
+
+  tap_where(tab, tab.bounding_box("Undo"))
+  expect tab.is_visible(no_paint) and drawn(tab, 1) == drawn(open_tab("/", browser: "new"), 1)
 }

@@ -1,7 +1,7 @@
 // Steps and questions for the page's tests. Places and sizes are in cells, from the top left of the
 // sheet as it then is.
 import json
-import test_tabs { BrowserTab, css, open_tab }
+import test_tabs { BoundingBox, BrowserTab, css, open_blank_tab, open_tab }
 import ./runs { Run }
 import ./stored { Stored }
 
@@ -10,6 +10,27 @@ pub fn blank_tab() -> BrowserTab {
   tab.click("Blank sheet")
   tab
 }
+
+pub fn touch_tab(width: Int, height: Int) -> BrowserTab {
+  tab = open_blank_tab()
+  tab.add_touch_screen()
+  tab.resize(width, height)
+  tab.visit("/")
+  tab
+}
+
+pub fn scroll_to_top(tab: BrowserTab) {
+  tab.scroll_by(css("html"), 0.0, -5000.0)
+  expect tab.bounding_box(css("html")).y == 0.0
+}
+
+// Taps the middle of a box on a page that's at its top, whatever is there to take the tap.
+pub fn tap_where(tab: BrowserTab, box: BoundingBox) {
+  tab.finger_down(css("html"), box.x + box.width / 2.0, box.y + box.height / 2.0)
+  tab.finger_up()
+}
+
+pub fn chosen_tool(tab: BrowserTab) -> Text { tab.texts(css(".tools [aria-pressed=true]")).join("") }
 
 pub fn tally(tab: BrowserTab) -> Text { tab.texts(css(".count")).join("") }
 
@@ -35,6 +56,12 @@ pub fn pixels_to(tab: BrowserTab, x: Int, y: Int) -> (F64, F64) {
 pub fn point_at(tab: BrowserTab, x: Int, y: Int) {
   (across, down) = pixels_to(tab, x, y)
   tab.point_at(css(".sheet"), across, down)
+}
+
+pub fn tap_cell(tab: BrowserTab, x: Int, y: Int) {
+  (across, down) = pixels_to(tab, x, y)
+  tab.finger_down(css(".sheet"), across, down)
+  tab.finger_up()
 }
 
 // Presses at the first place and moves through the rest, without letting go.
