@@ -18,6 +18,9 @@ claim before studio.replace_with(_) { not studio.holds_own_work() or dialog.conf
 // No control can start again but by way of the action that asks.
 claim never uses studio.replace_with except [studio.start_from]
 
+// Such a toast can't be taken back, so it would pile up with the next.
+claim never uses toasts.show
+
 view Page() {
   <div class="app" on.keydown={commands.press(event)}>
     <header>
