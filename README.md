@@ -71,6 +71,10 @@ It's written in Stet, whose web pages are experimental. It has only been tried i
   pixels an inch for A4, A3 and Letter, and 200 for the others, and records that.
 - The sheet has the paper's shape and fits the window. On an upright phone, the five tools are in
   sight with it.
+- **A message** that says why something was refused shows for five seconds, and takes the place of
+  the last such message. It never replaces or covers the one that says your changes couldn't be
+  saved. On an upright phone that's scrolled to its top, no message covers a button. The one about
+  saving lies over the title. Others lie over the sheet, have no ×, and let a press through to it.
 - The poster is kept in the browser between visits. Undo only goes back 60 steps, and not after you
   leave this page or change the poster in another tab. The question before "Replace" says so.
 - The keys can paint, pop and recolor too, and Shift makes an arrow move by one cell. `?` lists
@@ -170,6 +174,8 @@ That check is proved to refuse a bubble just when it would overlap, spill or go 
   brings replaced work back just when the question says that it can.
 - That a change of colors moves no bubble.
 - That asking, keeping and warning change no bubble, and that the warning moves no control.
+- That refusals never pile up, and that on six upright phones, from 320 to 576 pixels wide, messages
+  can be read, cover no control, and take no press from the sheet.
 - The count and the coverage that are shown, Undo, storage, the keys and touch.
 
 `stet prove --thorough` checks the proofs, and `stet test --thorough --scripts` runs the tests.
@@ -185,7 +191,7 @@ It's all in site/src.
 | The search | packing, room, middles, detail, disc, point |
 | Gestures and pictures | marks, examples |
 | Files and storage | svg_file, png_file, stored, runs, downloads |
-| The page's state | studio, hand, commands |
+| The page's state | studio, hand, commands, messages |
 | Its views | app, sheet, drawing, toolbox, settings_panel, print_panel, slider, help |
 
 The page uses Stet's look, icons, dialog, toasts, tooltips, shortcuts and extra/undo. It leaves

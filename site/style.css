@@ -147,6 +147,13 @@ h1 { margin: 0 auto 0 0; font-size: 1.35rem; font-weight: 800; letter-spacing: -
 .help p { margin: 0.4rem 0 1rem; color: inherit }
 .help .shortcuts { margin-bottom: 1rem }
 
+/* A toast's × is enough, so the button that messages.stet has to give it isn't shown. */
+.toast button:not(.toast-dismiss) { display: none }
+
+/* Stet's own notice, which says that changes couldn't be saved, is at the window's foot too. */
+.app:has(~ #notices > *) { --toasts-shift: 3.5rem }
+.toasts { margin-bottom: var(--toasts-shift, 0) }
+
 /* In a low window, the sheet stays whole while the panels scroll. */
 @media (width > 62rem) {
   .app > main { position: sticky; top: 0.75rem }
@@ -197,4 +204,15 @@ h1 { margin: 0 auto 0 0; font-size: 1.35rem; font-weight: 800; letter-spacing: -
 /* A press goes through the warning to the sheet, but not to a tool that it hides. */
 @media (max-width: 36rem) and (orientation: portrait) {
   .coverage { pointer-events: auto }
+}
+
+/* On an upright phone, the only places with no buttons are the title and the sheet. The notice has
+   a button of its own, so it takes the title. Toasts lie over the sheet, and take no presses. */
+@media (max-width: 36rem) and (orientation: portrait) {
+  #notices { inset: 0 0 auto; width: auto; max-width: none; height: 3.1rem; border-radius: 0; align-content: center; font-size: 0.875rem; line-height: 1.25 }
+  #notices > * { margin: 0; justify-content: space-between }
+  .toasts { --toasts-inset: 6.5rem 0 auto; width: auto; padding-inline: 1.25rem }
+  .toasts, .toast { pointer-events: none }
+  .toast { width: fit-content; margin-inline: auto; padding: 0.4rem 0.75rem; font-size: 0.875rem }
+  .toast button { display: none }
 }

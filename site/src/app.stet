@@ -6,6 +6,7 @@ import ./commands
 import ./downloads
 import ./hand
 import ./help { Help }
+import ./messages
 import ./print_panel { PrintPanel }
 import ./settings_panel { Settings }
 import ./sheet { Sheet }
@@ -18,8 +19,9 @@ claim before studio.replace_with(_) { not studio.holds_own_work() or dialog.conf
 // No control can start again but by way of the action that asks.
 claim never uses studio.replace_with except [studio.start_from]
 
-// Such a toast can't be taken back, so it would pile up with the next.
+// A toast that's shown any other way can't be taken back, so it would pile up with the next.
 claim never uses toasts.show
+claim never uses toasts.show_with_button except [messages.refuse, messages.report_failure]
 
 view Page() {
   <div class="app" on.keydown={commands.press(event)}>

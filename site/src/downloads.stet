@@ -1,9 +1,9 @@
 // Saving the poster as a file.
 import browser
 import math { tau }
-import widgets/toasts
 import ./area { square_cells }
 import ./circle { in_cells }
+import ./messages
 import ./png_file { with_resolution }
 import ./poster { Poster }
 import ./studio
@@ -20,7 +20,7 @@ pub action save_png() {
   skip if running
 
   png = await png_of(studio.current) else {
-    toasts.show("This browser couldn't make a PNG. Try saving an SVG.", kind: :error)
+    messages.report_failure("This browser couldn't make a PNG. Try saving an SVG.")
     return
   }
 

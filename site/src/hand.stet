@@ -1,7 +1,7 @@
 // The chosen tool, and the mark that's being made with it. Nothing is painted until the mark ends.
-import widgets/toasts
 import ./ground { Pot, bare }
 import ./marks { Mark }
+import ./messages
 import ./point { Point }
 import ./studio
 
@@ -56,13 +56,13 @@ pub fn target_at(point: Point) -> Size? { studio.current.bubble_at(point, pin_sl
 
 fn pop_at(point: Point) {
   index = target_at(point) else return
-  if not studio.pop(index) { toasts.show("That bubble is too small to pop.") }
+  if not studio.pop(index) { messages.refuse("That bubble is too small to pop.") }
 }
 
 fn recolor_at(point: Point) {
   sheet = studio.current.layout.sheet()
   studio.recolor(cell_at(point.x, sheet.right), cell_at(point.y, sheet.bottom), @pot) catch why {
-    toasts.show(match why {
+    messages.refuse(match why {
       :no_paint => "There's no paint there to recolor."
       :same_paint => "That shape already has this paint."
     })
@@ -85,7 +85,7 @@ pub fn drag(to: Point, is_straight: Bool) {
 pub fn lift() {
   made = @mark.take() else return
   if not studio.paint(made) and made.style == :shape and made.path.size < 3 {
-    toasts.show("To fill a shape, drag all the way around its outline.")
+    messages.refuse("To fill a shape, drag all the way around its outline.")
   }
 }
 

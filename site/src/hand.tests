@@ -216,7 +216,7 @@ fn recoloring_phone(width: Int, height: Int) -> BrowserTab {
   tab = touch_tab(width, height)
   tab.click("Sunset sail")
   scroll_to_top(tab)
-  tab.tap("Recolor")
+  tap_where(tab, tab.bounding_box("Recolor"))
   tab
 }
 

@@ -24,13 +24,16 @@ pub fn scroll_to_top(tab: BrowserTab) {
   expect tab.bounding_box(css("html")).y == 0.0
 }
 
-// Taps the middle of a box on a page that's at its top, whatever is there to take the tap.
+// Taps the middle of a box, whatever is there to take the tap. Unlike `tap`, it never scrolls.
 pub fn tap_where(tab: BrowserTab, box: BoundingBox) {
+  expect tab.bounding_box(css("html")).y == 0.0
   tab.finger_down(css("html"), box.x + box.width / 2.0, box.y + box.height / 2.0)
   tab.finger_up()
 }
 
-pub fn chosen_tool(tab: BrowserTab) -> Text { tab.texts(css(".tools [aria-pressed=true]")).join("") }
+pub fn chosen_tool(tab: BrowserTab) -> Text {
+  tab.texts(css(".tools [aria-pressed=true]")).join("")
+}
 
 pub fn tally(tab: BrowserTab) -> Text { tab.texts(css(".count")).join("") }
 

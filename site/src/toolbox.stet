@@ -1,9 +1,9 @@
 // The tools and the paint pots.
 import colors { Color }
 import icons { Icon }
-import widgets/toasts
 import ./ground { pot_count }
 import ./hand { Tool }
+import ./messages
 import ./paints { Scheme }
 import ./studio
 
@@ -68,7 +68,7 @@ view Mixer() {
     if studio.current.paints.with_color(hand.pot, color) is some(paints) {
       studio.set_paints(paints)
     } else {
-      toasts.show("Another pot already has that color.")
+      messages.refuse("Another pot already has that color.")
       @refusals += 1
     }
   }
