@@ -1,7 +1,9 @@
 import json
 import test_tabs { BrowserTab, css, open_blank_tab, open_tab, role }
 import ./helpers { box, circle_at }
-import ./page_helpers { blank_tab, bubble_count, drag_along, saved_svg }
+import ./page_helpers {
+  blank_tab, bubble_count, chosen_tool, drag_along, saved_svg, scroll_to_top, tap_where, touch_tab,
+}
 import ./paints { Scheme }
 import ./poster { Budget }
 import ./runs { runs_of }
@@ -183,6 +185,31 @@ test "the warning is in sight from the sheet and from the slider, and moves noth
   }
 
   expect not tab.overflows_horizontally(css("html"))
+}
+
+fn is_in_sight(tab: BrowserTab, target: Str, height: Int) -> Bool {
+  tab.bounding_boxes(target).all(box => 0.0 <= box.y and box.y + box.height <= F64(height))
+}
+
+test "on a short phone, the tools and the paints can be tapped while the warning is in sight" {
+  set_time_limit(5m)
+  (width, height) = each((375, 553), (360, 560), (390, 664))
+  tab = touch_tab(width, height)
+  tab.type("Print size", each("Square", "A4"))
+  scroll_to_top(tab)
+  before = tab.bounding_boxes(css(".sheet, .tools button"))
+  tab.type("Budget", "100")
+  expect is_in_sight(tab, css(".too-small, [aria-label=Budget]"), height)
+
+  scroll_to_top(tab)
+  expect is_in_sight(tab, css(".too-small, .sheet, .tools button"), height)
+  expect tab.bounding_boxes(css(".sheet, .tools button")) == before
+  tap_where(tab, tab.bounding_box("Pop"))
+  expect chosen_tool(tab) == "Pop"
+  if height == 664 {
+    tap_where(tab, tab.bounding_box("Paint 4"))
+    expect tab.attribute("Paint 4", "aria-pressed") == "true"
+  }
 }
 
 test "a stroke can begin under the warning, where a short window puts that over the sheet" {
