@@ -1,6 +1,6 @@
 // What the page lays over itself, and what that may cover.
 import test_tabs { BoundingBox, BrowserTab, css, wait }
-import ./page_helpers { scroll_to_top, touch_tab }
+import ./page_helpers { scroll_to_top, tap_cell, touch_tab }
 
 with test_tabs
 
@@ -38,7 +38,7 @@ fn provoke(tab: BrowserTab, refusal: Refusal) {
   }
 }
 
-const overlays = ".toast, #notices"
+const overlays = ".toast, #notices, .coverage.short"
 
 fn is_within(inner: BoundingBox, outer: BoundingBox) -> Bool {
   outer.x <= inner.x
@@ -97,6 +97,47 @@ test "on an upright phone, every message can be read, and leaves the buttons and
       expect_out_of_the_way(tab)
       expect_readable(tab, width, height)
     }
+  }
+}
+
+test "on an upright phone, the warning keeps the same rules, on any sheet and with any message" {
+  set_time_limit(5m)
+  (size, turned) =
+    each(("Square", "Portrait"), ("24 × 36 in", "Portrait"), ("24 × 36 in", "Landscape"))
+  is_unsaved = each(false, true)
+  tab = touch_tab(375, 553)
+  tab.type("Print size", size)
+  tab.click(turned)
+  tab.set_storage_full(is_unsaved)
+  tab.type("Budget", "100")
+  refusals: List<Refusal?> = [none, :no_paint, :no_outline]
+  for refusal in refusals {
+    if refusal is some(it) {
+      tab.press(if it == :no_paint { "r" } else { "s" })
+      tap_cell(tab, 700, 60)
+    }
+
+    for (width, height) in upright_phones {
+      tab.resize(width, height)
+      scroll_to_top(tab)
+      expect tab.texts(css(".toast span")).first() == refusal?.text
+      expect tab.is_visible(css(".too-small")) and tab.is_visible(unsaved) == is_unsaved
+      expect_out_of_the_way(tab)
+      expect_readable(tab, width, height)
+    }
+  }
+}
+
+test "on an upright phone, the warning is in sight all the way down to the budget's slider" {
+  set_time_limit(3m)
+  tab = touch_tab(375, 553)
+  tab.set_storage_full(each(false, true))
+  tab.type("Budget", "100")
+  scroll_to_top(tab)
+  while tab.bounding_box("Budget").y > 200.0 {
+    expect_readable(tab, 375, 553)
+    expect not tab.bounding_box(css(".coverage.short")).overlaps(tab.bounding_box("Budget"))
+    tab.scroll_by(css("html"), 0.0, 40.0)
   }
 }
 
