@@ -36,7 +36,9 @@ It's written in Stet, whose web pages are experimental. It has only been tried i
   least four fifths of it and the coverage that's shown is under 80%. It advises raising the budget,
   unless that's 3,000 already. It goes by the whole sheet, so a starved thin line among broad shapes
   may not set it off. It's never in a saved file. On a narrow screen, the coverage and its warning
-  wait at the foot of the window until you scroll down to their place.
+  wait at the foot of the window until you scroll down to their place. On an upright phone they wait
+  over the title, and keep the same rule as a message, below. If the message about saving is there,
+  they lie over the sheet.
 - **Detail** sets how closely bubbles follow borders and corners, and how small they get. Changing
   it packs the whole sheet afresh.
 - **Print size** is Square (16 × 16 in), A4, A3, A2, Letter, 18 × 24 in or 24 × 36 in, in
@@ -175,7 +177,7 @@ That check is proved to refuse a bubble just when it would overlap, spill or go 
 - That a change of colors moves no bubble.
 - That asking, keeping and warning change no bubble, and that the warning moves no control.
 - That refusals never pile up, and that on six upright phones, from 320 to 576 pixels wide, messages
-  can be read, cover no control, and take no press from the sheet.
+  and the warning can be read, cover no control, and take no press from the sheet.
 - The count and the coverage that are shown, Undo, storage, the keys and touch.
 
 `stet prove --thorough` checks the proofs, and `stet test --thorough --scripts` runs the tests.

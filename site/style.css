@@ -196,23 +196,44 @@ h1 { margin: 0 auto 0 0; font-size: 1.35rem; font-weight: 800; letter-spacing: -
 }
 
 /* Upright, the sheet leaves room for the five tools. It only grows taller than a square would be
-   where there's room for the warning below them too. */
+   where there's room for the paints below them too. */
 @media (max-width: 62rem) and (orientation: portrait) {
   .app { --tallest: clamp(100svh - 20rem, 100vw - 1.5rem, 100svh - 15.5rem) }
 }
 
-/* A press goes through the warning to the sheet, but not to a tool that it hides. */
+/* On an upright phone, the only places with no buttons are the title and the sheet. The warning
+   waits over the title, and toasts lie over the sheet. Neither takes a press. The notice has a
+   button of its own, so it needs the title, and moves the other two down a place. */
 @media (max-width: 36rem) and (orientation: portrait) {
-  .coverage { pointer-events: auto }
-}
+  :root { --title-foot: 3.1rem; --warning-foot: var(--title-foot); scroll-padding-top: 7rem }
+  .app:has(~ #notices > *) { --warning-foot: 10rem }
 
-/* On an upright phone, the only places with no buttons are the title and the sheet. The notice has
-   a button of its own, so it takes the title. Toasts lie over the sheet, and take no presses. */
-@media (max-width: 36rem) and (orientation: portrait) {
-  #notices { inset: 0 0 auto; width: auto; max-width: none; height: 3.1rem; border-radius: 0; align-content: center; font-size: 0.875rem; line-height: 1.25 }
+  #notices {
+    inset: 0 0 auto;
+    align-content: center;
+    width: auto;
+    max-width: none;
+    height: var(--title-foot);
+    border-radius: 0;
+    font-size: 0.875rem;
+    line-height: 1.25;
+  }
+
   #notices > * { margin: 0; justify-content: space-between }
-  .toasts { --toasts-inset: 6.5rem 0 auto; width: auto; padding-inline: 1.25rem }
+
+  .toasts { --toasts-inset: 6.5rem 0 auto; width: auto; margin: var(--toasts-shift, 0) 1.25rem 0 }
   .toasts, .toast { pointer-events: none }
   .toast { width: fit-content; margin-inline: auto; padding: 0.4rem 0.75rem; font-size: 0.875rem }
   .toast button { display: none }
+
+  .coverage { gap: 0; margin-inline: -1rem; padding: 0.125rem 1rem }
+  .coverage p, .coverage .room { line-height: 1.15 }
+  .coverage.short { bottom: calc(100% - var(--warning-foot)) }
+
+  /* It goes back to its place as soon as that's in the window, in a browser that can tell. */
+  .tally { timeline-scope: --count }
+  .count { view-timeline: --count; view-timeline-inset: 0 4rem }
+  .coverage.short { animation: in-place; animation-timeline: --count; animation-range: contain 0% cover 100% }
 }
+
+@keyframes in-place { from, to { bottom: 0 } }
