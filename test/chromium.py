@@ -67,6 +67,13 @@ class Tab:
         self.load(self.address)
         self.run("while (!document.querySelector('.sheet')) await new Promise(requestAnimationFrame)")
 
+    def set_theme(self, shade, is_forced):
+        self.send("Emulation.setEmulatedMedia", features=[
+            {"name": "prefers-color-scheme", "value": shade},
+            {"name": "forced-colors", "value": "active" if is_forced else "none"},
+        ])
+        self.run("")
+
     def click(self, label):
         self.run(f"""[...document.querySelectorAll('button')]
           .find(it => (it.ariaLabel ?? it.textContent.trim()) === {json.dumps(label)}).click()""")
@@ -80,6 +87,18 @@ class Tab:
         """Each match's left, top, right and bottom, in the window."""
         return self.evaluate(f"""[...document.querySelectorAll({json.dumps(target)})]
           .map(it => it.getBoundingClientRect()).map(it => [it.left, it.top, it.right, it.bottom])""")
+
+    def colors_at(self, points):
+        """What the window shows at each point, as #rrggbb."""
+        png = self.send("Page.captureScreenshot")["data"]
+        pixels = self.evaluate(f"""(async () => {{
+          const bytes = Uint8Array.from(atob('{png}'), it => it.charCodeAt(0));
+          const picture = await createImageBitmap(new Blob([bytes]));
+          const pen = new OffscreenCanvas(picture.width, picture.height).getContext('2d');
+          pen.drawImage(picture, 0, 0);
+          return {json.dumps(points)}.map(([x, y]) => [...pen.getImageData(x, y, 1, 1).data]);
+        }})()""")
+        return ["#" + bytes(pixel[:3]).hex() for pixel in pixels]
 
 
 class Files(http.server.SimpleHTTPRequestHandler):
