@@ -37,13 +37,65 @@ def expect_true_colors(tab, scheme):
     expect_equal(tab.colors_at(middles(tab, ".swatch i")), dots, "the swatches' paints")
 
 
-def print_shop_shows_in_a_dark_contrast_theme(tab):
+def contrast(first, second):
+    """The ratio that WCAG defines, which should be 3 or more for a line."""
+    def luminance(color):
+        parts = [part / 255 for part in bytes.fromhex(color[1:])]
+        linear = [it / 12.92 if it <= 0.04045 else ((it + 0.055) / 1.055) ** 2.4 for it in parts]
+        return 0.2126 * linear[0] + 0.7152 * linear[1] + 0.0722 * linear[2]
+
+    darker, lighter = sorted([luminance(first), luminance(second)])
+    return (lighter + 0.05) / (darker + 0.05)
+
+
+def ringed(tab, target, gaps, ground):
+    """Whether each match has a line that stands out, at one of these distances from its top."""
+    points = [((box[0] + box[2]) / 2, box[1] - gap) for box in tab.boxes(target) for gap in gaps]
+    marks = [contrast(color, ground) >= 3 for color in tab.colors_at(points)]
+    return [any(marks[at:at + len(gaps)]) for at in range(0, len(marks), len(gaps))]
+
+
+def expect_theme_around_the_colors(tab, scheme, paint):
+    [ground] = tab.colors_at([(1, 1)])
+    assert ground in ["#000000", "#ffffff"], f"the page is {ground}, and not the theme's color"
+    expect_equal(ringed(tab, ".sheet", [1, 2], ground), [True], "the sheet's edge")
+    expect_equal(ringed(tab, ".pot", [3, 4], ground), [it == paint for it in range(1, 9)], "the chosen paint")
+    expect_equal(ringed(tab, ".swatch", [3, 4], ground), [it == scheme for it in SCHEMES], "the chosen scheme")
+
+
+def colors_are_true_in_every_theme(tab):
     tab.first_visit()
-    tab.set_theme("dark", is_forced=True)
     tab.click("Sunset sail")
-    tab.click("Print shop")
-    expect_true_colors(tab, "Print shop")
+    for scheme, paint in zip(SCHEMES, [2, 1, 5, 8]):
+        tab.click(scheme)
+        tab.click(f"Paint {paint}")
+        for shade in ["light", "dark"]:
+            for is_forced in [False, True]:
+                tab.set_theme(shade, is_forced)
+                expect_true_colors(tab, scheme)
+                if is_forced:
+                    expect_theme_around_the_colors(tab, scheme, paint)
+
+
+def the_rest_follows_a_contrast_theme(tab):
+    tab.first_visit()
+    tab.click("Blank sheet")
+    for shade in ["light", "dark"]:
+        tab.set_theme(shade, is_forced=True)
+        with_own_colors = tab.evaluate("""{
+          const probe = document.body.appendChild(document.createElement('i'));
+          const solid = color => color.match(/[\\d.]+/g).slice(0, 3).join();
+          const theme = 'Canvas CanvasText ButtonFace ButtonText Field FieldText GrayText Highlight HighlightText SelectedItem SelectedItemText'
+            .split(' ').map(name => (probe.style.color = name, solid(getComputedStyle(probe).color)));
+          probe.remove();
+          [...document.querySelectorAll('.app :is(h1, h2, p, label, aside, button):not(.pot)')].filter(it => {
+            const {color, backgroundColor: fill} = getComputedStyle(it);
+            return !theme.includes(solid(color)) || !(fill.endsWith(', 0)') || theme.includes(solid(fill)));
+          }).map(it => it.textContent);
+        }""")
+        expect_equal(with_own_colors, [], "what ignores the theme")
 
 
 with open_tab() as tab:
-    print_shop_shows_in_a_dark_contrast_theme(tab)
+    colors_are_true_in_every_theme(tab)
+    the_rest_follows_a_contrast_theme(tab)
