@@ -73,6 +73,8 @@ It's written in Stet, whose web pages are experimental. It has only been tried i
   pixels an inch for A4, A3 and Letter, and 200 for the others, and records that.
 - The sheet has the paper's shape and fits the window. On an upright phone, the five tools are in
   sight with it.
+- In high-contrast mode, the sheet, the paints and the schemes' swatches keep their true colors.
+  The sheet has an edge, the chosen paint and scheme have rings, and the rest follows the theme.
 - **A message** that says why something was refused shows for five seconds, and takes the place of
   the last such message. It never replaces or covers the one that says your changes couldn't be
   saved. On an upright phone that's scrolled to its top, no message covers a button. The one about
@@ -178,13 +180,16 @@ That check is proved to refuse a bubble just when it would overlap, spill or go 
 - That asking, keeping and warning change no bubble, and that the warning moves no control.
 - That refusals never pile up, and that on six upright phones, from 320 to 576 pixels wide, messages
   and the warning can be read, cover no control, and take no press from the sheet.
+- That the sheet, the paints and the swatches show each scheme's true colors, in light, dark and
+  both of Chromium's emulated contrast themes.
 - The count and the coverage that are shown, Undo, storage, the keys and touch.
 
 `stet prove --thorough` checks the proofs, and `stet test --thorough --scripts` runs the tests.
 
 ## The code
 
-It's all in site/src.
+It's all in site/src. The scripts in test/ need Python 3.10 or later, and drive the built page in
+Chromium, for what Stet's test tabs can't do.
 
 | Part | Files |
 |-|-|

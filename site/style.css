@@ -237,3 +237,13 @@ h1 { margin: 0 auto 0 0; font-size: 1.35rem; font-weight: 800; letter-spacing: -
 }
 
 @keyframes in-place { from, to { bottom: 0 } }
+
+/* In a contrast theme, the poster's colors are kept, and the lines round them take the theme's. */
+@media (forced-colors: active) {
+  :root { --card: Canvas; --line: CanvasText; --strong: CanvasText }
+  .sheet, .pot, .swatch { forced-color-adjust: none; outline-color: Highlight }
+  .invitation { forced-color-adjust: auto }
+  .sheet { box-shadow: 0 0 0 2px var(--line) }
+  .pot { border-color: var(--line) }
+  .coverage.short, #notices { outline: 1px solid; outline-offset: -1px }
+}
