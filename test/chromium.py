@@ -1,13 +1,18 @@
 """Drives the built page in Chromium, for what Stet's test tabs can't do."""
+import base64
 import contextlib
 import functools
 import http.server
 import json
 import os
+import pathlib
+import re
 import shutil
+import signal
 import subprocess
 import tempfile
 import threading
+import zlib
 
 
 class Tab:
@@ -100,6 +105,21 @@ class Tab:
         }})()""")
         return ["#" + bytes(pixel[:3]).hex() for pixel in pixels]
 
+    def save_svg(self, folder):
+        """Saves the SVG in an empty folder, and gives its path."""
+        self.send("Browser.setDownloadBehavior", behavior="allow", downloadPath=folder)
+        self.click("Save SVG")
+        while not (files := list(pathlib.Path(folder).glob("*.svg"))):
+            self.run("")
+        return files[0]
+
+    def printed_colors(self, has_backgrounds):
+        """Prints to a PDF, and gives the colors that it fills with, from the lowest up."""
+        pdf = base64.b64decode(self.send("Page.printToPDF", printBackground=has_backgrounds)["data"])
+        streams = re.findall(rb"/FlateDecode[^>]*>> stream\n(.*?)\nendstream", pdf, re.S)
+        colors = re.findall(rb"([\d.]+) ([\d.]+) ([\d.]+) rg\n", b"".join(map(zlib.decompress, streams)))
+        return ["#" + bytes(round(float(part) * 255) for part in color).hex() for color in colors]
+
 
 class Files(http.server.SimpleHTTPRequestHandler):
     def log_message(self, *_):
@@ -108,6 +128,7 @@ class Files(http.server.SimpleHTTPRequestHandler):
 
 @contextlib.contextmanager
 def open_tab():
+    signal.alarm(600)  # A wait that never ends stops the script.
     program = os.environ.get("CHROME") or os.environ.get("CHROME_PATH") or shutil.which("chromium")
     assert program, "Chromium isn't on PATH, so set CHROME_PATH"
     handler = functools.partial(Files, directory=os.environ["SITE"])

@@ -1,5 +1,8 @@
 #!/usr/bin/env -S python3 -B
 """The poster's colors are true where a browser would use its own."""
+import tempfile
+import zlib
+
 from chromium import open_tab
 
 # Each scheme's paper, and then its eight paints.
@@ -96,6 +99,20 @@ def the_rest_follows_a_contrast_theme(tab):
         expect_equal(with_own_colors, [], "what ignores the theme")
 
 
+def sunset_sail_prints_on_its_paper(tab):
+    tab.first_visit()
+    tab.click("Sunset sail")
+    with tempfile.TemporaryDirectory() as folder:
+        file = tab.save_svg(folder)
+        shapes = file.read_text().split("\n", 1)[1]
+        expect_equal((shapes.count("<circle "), shapes.count("<")), (800, 801), "circles and tags")
+        expect_equal(zlib.crc32(shapes.encode()), 0xFDC90E02, "the circles' checksum")
+        tab.load(file.as_uri())
+        expect_equal(tab.printed_colors(has_backgrounds=False)[:2], ["#14172e", "#ffc93c"], "the sky and the sun")
+
+
 with open_tab() as tab:
     colors_are_true_in_every_theme(tab)
     the_rest_follows_a_contrast_theme(tab)
+    tab.set_theme("light", is_forced=False)
+    sunset_sail_prints_on_its_paper(tab)
