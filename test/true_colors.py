@@ -111,8 +111,32 @@ def sunset_sail_prints_on_its_paper(tab):
         expect_equal(tab.printed_colors(has_backgrounds=False)[:2], ["#14172e", "#ffc93c"], "the sky and the sun")
 
 
+def every_saved_svg_prints_alike_with_and_without_backgrounds(tab):
+    for scheme, size in zip(SCHEMES, ["a4", "square", "letter", "inches_24_by_36"]):
+        tab.first_visit()
+        tab.click(scheme)
+        tab.set_field(".size select", size)
+        with tempfile.TemporaryDirectory() as folder:
+            tab.load(tab.save_svg(folder).as_uri())
+            plain = tab.printed_colors(has_backgrounds=False)
+            expect_equal(plain[0], SCHEMES[scheme][0], f"the paper of {scheme}")
+            expect_equal(plain, tab.printed_colors(has_backgrounds=True), f"the colors of {scheme}")
+
+
+def the_page_prints_its_true_colors(tab):
+    tab.first_visit()
+    tab.click("Blank sheet")
+    tab.set_field(".mixer label:last-child input", "#123456")
+    printed = tab.printed_colors(has_backgrounds=False)
+    assert printed.count("#123456") == 2, "the paper is on the sheet and in its field"
+    swatches = [it[part] for it in SCHEMES.values() for part in [0, 1, 2, 4, 6, 7]]
+    expect_equal([it for it in SCHEMES["Midnight"] + swatches if it not in printed], [], "what isn't printed")
+
+
 with open_tab() as tab:
     colors_are_true_in_every_theme(tab)
     the_rest_follows_a_contrast_theme(tab)
     tab.set_theme("light", is_forced=False)
     sunset_sail_prints_on_its_paper(tab)
+    every_saved_svg_prints_alike_with_and_without_backgrounds(tab)
+    the_page_prints_its_true_colors(tab)
