@@ -71,6 +71,8 @@ It's written in Stet, whose web pages are experimental. It has only been tried i
 - Saved files show the whole paper, margin included, but not the margin's line. **Save SVG** writes
   a file with nothing in it but circles, which gives its size in millimeters. **Save PNG** has 300
   pixels an inch for A4, A3 and Letter, and 200 for the others, and records that.
+- The SVG has the paper's color as its background. Chromium prints that even with background
+  graphics off, but other programs may ignore it. The PNG always has the paper's color.
 - The sheet has the paper's shape and fits the window. On an upright phone, the five tools are in
   sight with it.
 - In high-contrast mode, the sheet, the paints and the schemes' swatches keep their true colors.
@@ -182,6 +184,7 @@ That check is proved to refuse a bubble just when it would overlap, spill or go 
   and the warning can be read, cover no control, and take no press from the sheet.
 - That the sheet, the paints and the swatches show each scheme's true colors, in light, dark and
   both of Chromium's emulated contrast themes.
+- That Chromium prints the paper's color without background graphics, from a saved SVG or the page.
 - The count and the coverage that are shown, Undo, storage, the keys and touch.
 
 `stet prove --thorough` checks the proofs, and `stet test --thorough --scripts` runs the tests.

@@ -238,6 +238,9 @@ h1 { margin: 0 auto 0 0; font-size: 1.35rem; font-weight: 800; letter-spacing: -
 
 @keyframes in-place { from, to { bottom: 0 } }
 
+/* These show the poster's colors as backgrounds, which a printout would leave out. */
+.sheet, .pot, .swatch, .mixer input { print-color-adjust: exact }
+
 /* In a contrast theme, the poster's colors are kept, and the lines round them take the theme's. */
 @media (forced-colors: active) {
   :root { --card: Canvas; --line: CanvasText; --strong: CanvasText }

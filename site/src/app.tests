@@ -159,6 +159,10 @@ test "the help opens and closes" {
   expect tab.has_text(css(".help"), "popping is best left until the painting is done")
   expect tab.has_text(css(".help"), "Paint that no longer fits is hidden and kept")
   expect tab.has_text(css(".help"), "press on a shape to give all of it that paint")
+  expect tab.has_text(
+    css(".help"),
+    "other programs may ignore it. The PNG always has the paper's color.",
+  )
   tab.click("Got it")
   expect not tab.is_visible("How it works")
 }

@@ -1,5 +1,5 @@
 // A poster as an SVG file that has nothing in it but circles. The paper is the root's background,
-// so a cutter or a drawing program finds no shape for it.
+// so a cutter or a drawing program finds no shape for it. A browser has to be told to print that.
 import markup
 import ./circle { cell_ticks, in_cells }
 import ./foam { Bubble }
@@ -22,7 +22,7 @@ pub fn svg_of(bubbles: [Bubble], paints: Paints, layout: Layout) -> Text {
   (width, height) = layout.millimeters()
   (left, top, paper) = (frame.x - F64(sheet.left), frame.y - F64(sheet.top), paints.paper)
   file: Html = """
-    <svg xmlns="http://www.w3.org/2000/svg" width="{width}mm" height="{height}mm" viewBox="{left} {top} {frame.width} {frame.height}" style="background:rgb({paper.red()},{paper.green()},{paper.blue()})">
+    <svg xmlns="http://www.w3.org/2000/svg" width="{width}mm" height="{height}mm" viewBox="{left} {top} {frame.width} {frame.height}" style="background:rgb({paper.red()},{paper.green()},{paper.blue()});print-color-adjust:exact">
     {circles}</svg>
 
     """

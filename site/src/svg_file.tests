@@ -10,7 +10,7 @@ test "the file has each bubble exactly, and nothing else" {
   ]
 
   expect svg_of(bubbles, Scheme.midnight.paints(), Layout {}).lines() == [
-    `<svg xmlns="http://www.w3.org/2000/svg" width="406.4mm" height="406.4mm" viewBox="0 0 800 800" style="background:rgb(20,23,46)">`,
+    `<svg xmlns="http://www.w3.org/2000/svg" width="406.4mm" height="406.4mm" viewBox="0 0 800 800" style="background:rgb(20,23,46);print-color-adjust:exact">`,
     `  <circle cx="123.45" cy="700" r="99.5" fill="#f2473f"/>`,
     `  <circle cx="1.01" cy="2.07" r="0.03" fill="#fff3d6"/>`,
     `</svg>`,
