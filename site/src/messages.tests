@@ -151,6 +151,12 @@ test "in any window, a refusal replaces the last one, and leaves word of unsaved
       expect tab.texts(css(".toast span")) == [refusal.text] and tab.is_visible(unsaved)
       expect_readable(tab, width, height)
     }
+
+    // The notice moves into a dialog while that's open.
+    tab.click("Help")
+    expect_readable(tab, width, height)
+    tab.press("escape")
+    expect_readable(tab, width, height)
   }
 }
 
