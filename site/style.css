@@ -151,7 +151,7 @@ h1 { margin: 0 auto 0 0; font-size: 1.35rem; font-weight: 800; letter-spacing: -
 .toast button:not(.toast-dismiss) { display: none }
 
 /* Stet's own notice, which says that changes couldn't be saved, is at the window's foot too. */
-.app:has(~ #notices > *) { --toasts-shift: 3.5rem }
+:root:has(#notices p) { --toasts-shift: 3.5rem }
 .toasts { margin-bottom: var(--toasts-shift, 0) }
 
 /* In a low window, the sheet stays whole while the panels scroll. */
@@ -206,7 +206,7 @@ h1 { margin: 0 auto 0 0; font-size: 1.35rem; font-weight: 800; letter-spacing: -
    button of its own, so it needs the title, and moves the other two down a place. */
 @media (max-width: 36rem) and (orientation: portrait) {
   :root { --title-foot: 3.1rem; --warning-foot: var(--title-foot); scroll-padding-top: 7rem }
-  .app:has(~ #notices > *) { --warning-foot: 10rem }
+  :root:has(#notices p) { --warning-foot: 10rem }
 
   #notices {
     inset: 0 0 auto;
