@@ -81,6 +81,7 @@ It's written in Stet, whose web pages are experimental. It has only been tried i
   the last such message. It never replaces or covers the one that says your changes couldn't be
   saved. On an upright phone that's scrolled to its top, no message covers a button. The one about
   saving lies over the title. Others lie over the sheet, have no ×, and let a press through to it.
+  An upright window counts as a phone if it's at most 576 pixels wide.
 - The poster is kept in the browser between visits. Undo only goes back 60 steps, and not after you
   leave this page or change the poster in another tab. The question before "Replace" says so.
 - The keys can paint, pop and recolor too, and Shift makes an arrow move by one cell. `?` lists

@@ -196,7 +196,7 @@ h1 { margin: 0 auto 0 0; font-size: 1.35rem; font-weight: 800; letter-spacing: -
 }
 
 /* Upright, the sheet leaves room for the five tools. It only grows taller than a square would be
-   where there's room for the paints below them too. */
+   where there's room for the paints, or a tablet's warning, below them too. */
 @media (max-width: 62rem) and (orientation: portrait) {
   .app { --tallest: clamp(100svh - 20rem, 100vw - 1.5rem, 100svh - 15.5rem) }
 }

@@ -88,12 +88,18 @@ def the_rest_follows_a_contrast_theme(tab):
         with_own_colors = tab.evaluate("""{
           const probe = document.body.appendChild(document.createElement('i'));
           const solid = color => color.match(/[\\d.]+/g).slice(0, 3).join();
-          const theme = 'Canvas CanvasText ButtonFace ButtonText Field FieldText GrayText Highlight HighlightText SelectedItem SelectedItemText'
-            .split(' ').map(name => (probe.style.color = name, solid(getComputedStyle(probe).color)));
+          const theme = [
+            'Canvas', 'CanvasText', 'ButtonFace', 'ButtonText', 'Field', 'FieldText', 'GrayText',
+            'Highlight', 'HighlightText', 'SelectedItem', 'SelectedItemText',
+          ].map(name => {
+            probe.style.color = name;
+            return solid(getComputedStyle(probe).color);
+          });
           probe.remove();
           [...document.querySelectorAll('.app :is(h1, h2, p, label, aside, button):not(.pot)')].filter(it => {
             const {color, backgroundColor: fill} = getComputedStyle(it);
-            return !theme.includes(solid(color)) || !(fill.endsWith(', 0)') || theme.includes(solid(fill)));
+            const isClear = /^rgba.*, 0.$/.test(fill);
+            return !theme.includes(solid(color)) || !(isClear || theme.includes(solid(fill)));
           }).map(it => it.textContent);
         }""")
         expect_equal(with_own_colors, [], "what ignores the theme")

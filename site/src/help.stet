@@ -29,12 +29,12 @@ pub view Help(on.close) {
       "saved. Saved files show the whole paper, and open at its true size."
     </p>
     <p>
-      "The SVG holds nothing but circles, so the paper's color is its background. Chromium prints "
-      "that, but other programs may ignore it. The PNG always has the paper's color."
-    </p>
-    <p>
       "When you change these, the design stays centered, and is never stretched or turned. Paint "
       "that no longer fits is hidden and kept, and comes back when there's room for it again."
+    </p>
+    <p>
+      "The SVG holds nothing but circles, so the paper's color is its background. Chromium prints "
+      "that, but other programs may ignore it. The PNG always has the paper's color."
     </p>
     <h2>"Keys"</h2>
     <p>
