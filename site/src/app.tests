@@ -1,6 +1,7 @@
 import test_tabs { css, open_tab }
 import ./page_helpers {
-  blank_tab, bubble_count, count_colored, drag_along, drawn, saved_circles, tally,
+  all_drawn, blank_tab, bubble_count, click_bubble, count_colored, drag_along, drawn, is_chosen,
+  saved_circles, tally,
 }
 
 with test_tabs
@@ -37,7 +38,8 @@ test "the share that is covered is the area of the drawn bubbles over the area o
   tab.click("Shape")
   drag_along(tab, [(100, 100), (700, 100), (700, 700), (100, 700)])
   tab.type("Budget", "50")
-  area = List.filled_by(40, i => drawn(tab, i + 1).radius.powi(2)).sum() * 3.14159
+  expect bubble_count(tab) == 40
+  area = all_drawn(tab).sum(bubble => bubble.radius.powi(2)) * 3.14159
   expect tab.texts(css(".covered")) == ["{(area / 3600.0).floor()}% of the paint is covered."]
 }
 
@@ -46,7 +48,7 @@ test "a level of detail repacks the picture, and choosing it twice is one step" 
   before = drawn(tab, 1)
   tab.click("Loose")
   tab.click("Loose")
-  expect tab.attribute("Loose", "aria-pressed") == "true" and drawn(tab, 1).radius > before.radius
+  expect is_chosen(tab, "Loose") and drawn(tab, 1).radius > before.radius
   tab.click("Undo")
   expect drawn(tab, 1) == before and tab.is_disabled("Undo")
 }
@@ -100,7 +102,7 @@ test "in a full picture, a click pops the bubble under it and changes no other" 
   before = saved_circles(tab)
   target = drawn(tab, each(1, 40))
   tab.click("Pop")
-  drag_along(tab, [(target.x.to_int_clamped(), target.y.to_int_clamped())])
+  click_bubble(tab, target)
 
   after = saved_circles(tab)
   [gone] = before.filter(line => not after.has(line)) else panic("just one bubble goes")
@@ -123,11 +125,7 @@ test "pops never go over the budget, and the page says when it's spent" {
   tab = open_tab("/")
   tab.type("Budget", "50")
   tab.click("Pop")
-  for _ in 0..6 {
-    largest = drawn(tab, 1)
-    drag_along(tab, [(largest.x.to_int_clamped(), largest.y.to_int_clamped())])
-  }
-
+  for _ in 0..6 { click_bubble(tab, drawn(tab, 1)) }
   expect bubble_count(tab) == 50
   expect tab.is_visible("It's all spent. Raise it to give pops a full refill.")
 }

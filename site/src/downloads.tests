@@ -1,6 +1,6 @@
 import test_tabs { BrowserTab, becomes_true, open_tab }
 import ./helpers { attribute, read_svg }
-import ./page_helpers { Drawn, blank_tab, drag_along, drawn, saved_svg }
+import ./page_helpers { Drawn, all_drawn, blank_tab, bubble_count, drag_along, saved_svg }
 import ./png_helpers { Picture, measures_of, read_png }
 
 with test_tabs
@@ -13,8 +13,8 @@ test "the SVG has the bubbles that are on the sheet, in their present colors" {
   [file] = tab.downloads() else panic("one file is saved")
   lines = file.text().lines()
   expect file.name == "bubbles.svg" and lines.size == 82 and lines[0].contains("rgb(29,43,36)")
-  for rank in 1..=80 {
-    it = drawn(tab, rank)
+  expect bubble_count(tab) == 80
+  for it in all_drawn(tab) {
     expect lines.has(
       "  <circle cx=\"{it.x}\" cy=\"{it.y}\" r=\"{it.radius}\" fill=\"{it.color}\"/>"
     )
@@ -98,19 +98,14 @@ test "the PNG is 3,200 pixels square, and shows the sheet's bubbles on its paper
   tab.click("Orchard")
   picture = read_png(saved_png(tab))
   expect picture.width == 3200 and picture.height == 3200
-  bubbles = List.filled_by(160, i => drawn(tab, i + 1))
-  expect_to_show(picture, "#1d2b24", bubbles.map(it => Drawn {
-    ..it,
-    x: it.x * 4.0,
-    y: it.y * 4.0,
-    radius: it.radius * 4.0,
-  }))
+  expect bubble_count(tab) == 160
+  expect_to_show(picture, "#1d2b24", all_drawn(tab)
+    .map(it => Drawn { ..it, x: it.x * 4.0, y: it.y * 4.0, radius: it.radius * 4.0 }))
 }
 
 test "the PNG has a recolored shape's new color" {
   set_time_limit(3m)
-  tab = open_tab("/")
-  tab.click("Blank sheet")
+  tab = blank_tab()
   drag_along(tab, [(400, 400)])
   for key in ["r", "6", "space"] { tab.press(key) }
   expect read_png(saved_png(tab)).pixel(1600, 1600) == pixel_of("#2fc99a")

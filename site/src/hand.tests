@@ -1,9 +1,9 @@
-import test_tabs { BrowserTab, css, open_blank_tab, open_tab }
+import test_tabs { BrowserTab, css, open_tab }
 import ./helpers { attribute }
 import ./page_helpers {
-  Drawn, all_drawn, blank_tab, bubble_count, click_bubble, count_colored, drag_along, drawn,
-  saved_circles, saved_svg, stored_paint, chosen_tool, scroll_to_top, tap_cell, tap_where,
-  touch_tab,
+  Drawn, all_drawn, blank_tab, bubble_count, chosen_tool, click_bubble, count_colored, drag_along,
+  drawn, is_asking, is_chosen, resize_for_exact_cells, saved_circles, saved_svg, scroll_to_top,
+  stored_paint, tab_showing, tap_cell, tap_where, touch_tab,
 }
 
 with test_tabs
@@ -17,12 +17,6 @@ const blue = "#3a9bff"
 
 const no_paint = "There's no paint there to recolor."
 const same_paint = "That shape already has this paint."
-
-fn sunset_tab() -> BrowserTab {
-  tab = open_tab("/")
-  tab.click("Sunset sail")
-  tab
-}
 
 fn recolor(tab: BrowserTab, pot: Int, x: Int, y: Int) {
   tab.click("Recolor")
@@ -39,7 +33,7 @@ fn center_of(line: Str) -> Point {
 
 test "recoloring one cloud changes only its colors in the saved file, and is one step" {
   set_time_limit(2m)
-  tab = sunset_tab()
+  tab = tab_showing("Sunset sail")
   (file, before, greens) = (saved_svg(tab), saved_circles(tab), count_colored(tab, green))
   recolor(tab, 6, 762, 120)
   expect count_colored(tab, pink) == 32 and count_colored(tab, green) == greens + 15
@@ -57,7 +51,7 @@ fn is_in_smaller_sail(center: Point) -> Bool { center.x > 640.0 and 220.0 < cent
 
 test "a recoloring keeps a pop's refill, goes to another tab and a reload, and colors later pops" {
   set_time_limit(3m)
-  (tab, other) = (sunset_tab(), open_tab("/"))
+  (tab, other) = (tab_showing("Sunset sail"), open_tab("/"))
   tab.click("Pop")
   drag_along(tab, [(297, 320)])
   (popped, spare) = (saved_circles(tab), tab.texts(css(".count, .spare")))
@@ -98,17 +92,17 @@ test "a refused recoloring is explained, and is neither a step nor own work, as 
 
   tab.click("Redo")
   tab.click("Blank sheet")
-  expect not tab.is_visible("Replace your poster?") and bubble_count(tab) == 0
+  expect not is_asking(tab) and bubble_count(tab) == 0
   tab.click("Undo")
   recolor(tab, 1, 762, 120)
   tab.click("Blank sheet")
-  expect tab.is_visible("Replace your poster?")
+  expect is_asking(tab)
 }
 
 test "a press in a gap recolors its half of a cut stroke, beneath the bubbles too, and for good" {
   set_time_limit(3m)
   tab = blank_tab()
-  tab.resize(1600, 920)  // The pointer then lands on exact cells.
+  resize_for_exact_cells(tab)
   tab.type("Brush size", "100")
   drag_along(tab, [(100, 400), (700, 400)])
   tab.click("Eraser")
@@ -159,9 +153,7 @@ test "paint that the margin hides can't be pressed on, and keeps its color" {
 
 test "a dab can be recolored by the keys, and by touch on a phone" {
   set_time_limit(2m)
-  tab = open_blank_tab()
-  tab.add_touch_screen()
-  tab.visit("/")
+  tab = touch_tab(1280, 800)
   tab.click("Blank sheet")
   tab.type("Brush size", "100")
   drag_along(tab, [(400, 400)])
@@ -180,7 +172,7 @@ test "a dab can be recolored by the keys, and by touch on a phone" {
 
 test "dragging on recolors no other shape, and paints nothing" {
   set_time_limit(2m)
-  tab = sunset_tab()
+  tab = tab_showing("Sunset sail")
   recolor(tab, 6, 762, 120)
   clicked = stored_paint(tab)
   tab.click("Undo")
@@ -227,7 +219,7 @@ test "on a phone, another paint can be chosen while the page says that the shape
   tap_cell(tab, 297, 320)
   expect tab.is_visible(same_paint)
   tap_where(tab, tab.bounding_box("Paint 4"))
-  expect tab.attribute("Paint 4", "aria-pressed") == "true"
+  expect is_chosen(tab, "Paint 4")
   tap_cell(tab, 297, 320)
   expect sun.color == yellow and drawn(tab, 1) == Drawn { ..sun, color: red }
 }

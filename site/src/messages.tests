@@ -83,7 +83,7 @@ fn expect_out_of_the_way(tab: BrowserTab) {
 const upright_phones = [(320, 480), (360, 560), (375, 553), (390, 664), (430, 932), (576, 1280)]
 
 // Phones either way up, a tablet and a laptop.
-const windows = [(375, 553), (568, 320), (844, 390), (768, 1024), (1280, 800)]
+const windows_for_refusals = [(375, 553), (568, 320), (844, 390), (768, 1024), (1280, 800)]
 
 test "on an upright phone, every message can be read, and leaves the buttons and the sheet free" {
   set_time_limit(5m)
@@ -144,7 +144,7 @@ test "on an upright phone, the warning is in sight all the way down to the budge
 test "in any window, a refusal replaces the last one, and leaves word of unsaved changes alone" {
   set_time_limit(5m)
   tab = refusing_phone(is_unsaved: true)
-  for (width, height) in windows {
+  for (width, height) in windows_for_refusals {
     tab.resize(width, height)
     for refusal in Refusal.all {
       provoke(tab, refusal)

@@ -2,14 +2,21 @@
 // sheet as it then is.
 import json
 import test_tabs { BoundingBox, BrowserTab, css, open_blank_tab, open_tab }
+import ./circle { in_cells }
 import ./runs { Run }
 import ./stored { Stored }
 
-pub fn blank_tab() -> BrowserTab {
+// A first visit, after a click on one of the pictures to start from.
+pub fn tab_showing(picture: Str) -> BrowserTab {
   tab = open_tab("/")
-  tab.click("Blank sheet")
+  tab.click(picture)
   tab
 }
+
+pub fn blank_tab() -> BrowserTab { tab_showing("Blank sheet") }
+
+// The square sheet is then 800 pixels wide, so the pointer lands on exact cells.
+pub fn resize_for_exact_cells(tab: BrowserTab) { tab.resize(1600, 920) }
 
 pub fn touch_tab(width: Int, height: Int) -> BrowserTab {
   tab = open_blank_tab()
@@ -35,6 +42,12 @@ pub fn chosen_tool(tab: BrowserTab) -> Text {
   tab.texts(css(".tools [aria-pressed=true]")).join("")
 }
 
+pub fn is_chosen(tab: BrowserTab, button: Str) -> Bool {
+  tab.attribute(button, "aria-pressed") == "true"
+}
+
+pub fn is_asking(tab: BrowserTab) -> Bool { tab.is_visible("Replace your poster?") }
+
 pub fn tally(tab: BrowserTab) -> Text { tab.texts(css(".count")).join("") }
 
 // The paper's left, top, width and height, as the drawing has them. The sheet's first cell is the
@@ -50,7 +63,7 @@ pub fn sheet_cells(tab: BrowserTab) -> (F64, F64) {
 }
 
 // Where a place is, in pixels from the paper's top left.
-pub fn pixels_to(tab: BrowserTab, x: Int, y: Int) -> (F64, F64) {
+fn pixels_to(tab: BrowserTab, x: Int, y: Int) -> (F64, F64) {
   paper = view_box(tab)
   scale = tab.bounding_box(css(".sheet")).width / paper[2]
   ((paper[0].ceil() - paper[0] + F64(x)) * scale, (paper[1].ceil() - paper[1] + F64(y)) * scale)
@@ -97,9 +110,11 @@ pub fn saved_circles(tab: BrowserTab) -> List<Text> {
   saved_svg(tab).lines().filter(line => line.contains("<circle")).map(line => Text(line))
 }
 
-pub fn stored_paint(tab: BrowserTab) -> List<Run> {
-  json.decode<Stored>(tab.stored(:local, "poster") else panic("it's stored")).paint
+pub fn stored_text(tab: BrowserTab) -> Text {
+  tab.stored(:local, "poster") else panic("the poster is stored")
 }
+
+pub fn stored_paint(tab: BrowserTab) -> List<Run> { json.decode<Stored>(stored_text(tab)).paint }
 
 pub data Drawn { x: F64, y: F64, radius: F64, color: Text }
 
@@ -111,10 +126,17 @@ pub fn drawn(tab: BrowserTab, rank: Int) -> Drawn {
 
   // A page writes a color with its opacity, as #rrggbbaa.
   (paper, color) = (view_box(tab), (tab.attribute(target, "fill") else "").first_bytes(7))
-  Drawn { x: to_tick(x - paper[0].ceil()), y: to_tick(y - paper[1].ceil()), radius, color }
+  Drawn { x, y, radius, color }.moved(-paper[0].ceil(), -paper[1].ceil())
 }
 
-pub fn to_tick(cells: F64) -> F64 { (cells * 100.0).round() / 100.0 }
+// A length in cells as a whole number of ticks, which is the reverse of `in_cells`.
+pub fn in_ticks(cells: F64) -> Int { (cells * 100.0).round().to_int_clamped() }
+
+// The sums are made in ticks, so that they're exact and two bubbles can be compared by `==`.
+pub fn Drawn.moved(self, across: F64, down: F64) -> Drawn {
+  (x, y) = (in_ticks(@x) + in_ticks(across), in_ticks(@y) + in_ticks(down))
+  Drawn { ..self, x: in_cells(x), y: in_cells(y) }
+}
 
 pub fn all_drawn(tab: BrowserTab) -> List<Drawn> {
   List.filled_by(bubble_count(tab), i => drawn(tab, i + 1))

@@ -1,7 +1,8 @@
 import test_tabs { BrowserTab, css, open_tab }
 import ./page_helpers {
-  Drawn, all_drawn, blank_tab, bubble_count, click_bubble, drag_along, drawn, hold_along,
-  saved_circles, saved_svg, sheet_cells, stored_paint, to_tick,
+  Drawn, all_drawn, blank_tab, bubble_count, chosen_tool, click_bubble, drag_along, drawn,
+  hold_along, in_ticks, is_asking, is_chosen, saved_circles, saved_svg, sheet_cells, stored_paint,
+  stored_text, tab_showing,
 }
 
 with test_tabs
@@ -16,7 +17,7 @@ fn settings(tab: BrowserTab) -> Text {
 }
 
 fn moved(bubbles: [Drawn], across: F64, down: F64) -> List<Drawn> {
-  bubbles.map(it => Drawn { ..it, x: to_tick(it.x + across), y: to_tick(it.y + down) })
+  bubbles.map(it => it.moved(across, down))
 }
 
 test "a design keeps its bubbles and stays centered on a larger sheet, and Undo goes back" {
@@ -72,8 +73,7 @@ fn clears_10_mm_on_a4(it: Drawn) -> Bool {
 
 test "no bubble is in the margin, even after a pop beside it, and Undo brings back the old ones" {
   set_time_limit(3m)
-  tab = open_tab("/")
-  tab.click("Sunset sail")
+  tab = tab_showing("Sunset sail")
   tab.type("Print size", "A4")
   unframed = saved_svg(tab)
   expect not says_kept(tab)
@@ -84,7 +84,7 @@ test "no bubble is in the margin, even after a pop beside it, and Undo brings ba
   expect saved_svg(tab) == unframed and not says_kept(tab)
 
   tab.click("Redo")
-  target = framed.filter(it => it.radius > 5.0).min_by(it => to_ticks(it.x - it.radius))
+  target = framed.filter(it => it.radius > 5.0).min_by(it => in_ticks(it.x - it.radius))
     else panic("some are wide")
   tab.click("Pop")
   click_bubble(tab, target)
@@ -92,8 +92,6 @@ test "no bubble is in the margin, even after a pop beside it, and Undo brings ba
   expect framed.filter(it => not popped.has(it)) == [target] and target.x - target.radius < 40.0
   expect popped.size > 800 and popped.all(clears_10_mm_on_a4)
 }
-
-fn to_ticks(cells: F64) -> Int { (cells * 100.0).round().to_int_clamped() }
 
 test "a stroke stops at the margin, and leaves nothing there to reveal" {
   set_time_limit(2m)
@@ -162,15 +160,14 @@ test "a whole drag of the margin is one step, and the places that it passes hide
 
 test "a poster that was stored before there were sizes is square, and asks just as it did" {
   set_time_limit(2m)
-  tab = open_tab("/")
-  tab.click("Sunset sail")
+  tab = tab_showing("Sunset sail")
   is_own_work = each(false, true)
   if is_own_work {
     tab.focus(css(".sheet"))
     for key in ["space", "right", "space", "p", "space"] { tab.press(key) }
   }
 
-  (before, text) = (saved_svg(tab), tab.stored(:local, "poster") else panic("it's stored"))
+  (before, text) = (saved_svg(tab), stored_text(tab))
   old_text = text.replace(`,"layout":{"size":"square","orientation":"portrait","margin":0}`, "")
   expect not old_text.contains("layout")
   tab.type("Print size", "A2")
@@ -178,7 +175,7 @@ test "a poster that was stored before there were sizes is square, and asks just 
   tab.reload()
   expect settings(tab) == "square Portrait 0" and saved_svg(tab) == before
   tab.click("Blank sheet")
-  expect tab.is_visible("Replace your poster?") == is_own_work
+  expect is_asking(tab) == is_own_work
 }
 
 test "starting again asks about hidden paint, clears it, and puts the example in the middle" {
@@ -217,8 +214,8 @@ test "the shortcuts still work after a size has been chosen, and the arrows choo
   tab.focus("Print size")
   expect tab.bounding_box("Print size").width > 0.0  // Only a real browser picks options by key.
   for key in ["s", "1", "down"] { tab.press(key) }
-  expect tab.texts(css(".tools [aria-pressed=true]")) == ["Shape"]
-  expect tab.attribute("Paint 1", "aria-pressed") == "true" and settings(tab) == "a2 Portrait 0"
+  expect chosen_tool(tab) == "Shape"
+  expect is_chosen(tab, "Paint 1") and settings(tab) == "a2 Portrait 0"
   tab.press("ctrl+z")
   expect settings(tab) == "a3 Portrait 0"
 }

@@ -2,7 +2,8 @@ import json
 import test_tabs { BrowserTab, css, open_blank_tab, open_tab, role }
 import ./helpers { box, circle_at }
 import ./page_helpers {
-  blank_tab, bubble_count, chosen_tool, drag_along, saved_svg, scroll_to_top, tap_where, touch_tab,
+  blank_tab, bubble_count, chosen_tool, drag_along, is_chosen, resize_for_exact_cells, saved_svg,
+  scroll_to_top, tap_where, touch_tab,
 }
 import ./paints { Scheme }
 import ./poster { Budget }
@@ -11,21 +12,13 @@ import ./stored { Stored }
 
 with test_tabs
 
-fn touch_screen() -> BrowserTab {
-  tab = open_blank_tab()
-  tab.add_touch_screen()
-  tab.resize(1280, 900)
-  tab.visit("/")
-  tab
-}
-
 // How many pixels along the slider its knob is for this budget.
 fn place_of(tab: BrowserTab, budget: Int) -> F64 {
   8.0 + (tab.bounding_box("Budget").width - 16.0) * F64(budget - 50) / 2950.0
 }
 
 test "a touch on the budget that the browser takes back leaves it as it was" {
-  tab = touch_screen()
+  tab = touch_tab(1280, 900)
   tab.finger_down("Budget", place_of(tab, 1000), 8.0)
   tab.finger_move("Budget", place_of(tab, 50), 8.0)
   expect tab.value("Budget") == "50"
@@ -46,7 +39,7 @@ fn drag_budget(tab: BrowserTab, grip: Grip, budget: Int) {
 test "however a drag on the budget ends, the budget that's shown is the poster's" {
   set_time_limit(5m)
   (grip, key, last) = (each(Grip.all), each("shift", "ctrl+z", "?"), each(200, 500))
-  tab = touch_screen()
+  tab = touch_tab(1280, 900)
   tab.type("Budget", "500")
   if grip == :mouse {
     drag_budget(tab, grip, 500)
@@ -132,16 +125,10 @@ fn zigzag(tab: BrowserTab, left: Int, right: Int, top: Int, points: Int) {
   )
 }
 
-// The sheet is then 800 pixels wide, so the pointer lands on exact cells.
-fn large_blank_tab() -> BrowserTab {
-  tab = blank_tab()
-  tab.resize(1600, 920)
-  tab
-}
-
 test "a starved zigzag sets off the warning, but not once it's the gaps that run out" {
   set_time_limit(3m)
-  tab = large_blank_tab()
+  tab = blank_tab()
+  resize_for_exact_cells(tab)
   expect announced(tab) == "0 bubbles Nothing is painted yet."
   zigzag(tab, 60, 740, 250, 20)
   expect announced(tab) == "800 bubbles 61% of the paint is covered. {raise_it}"
@@ -151,7 +138,8 @@ test "a starved zigzag sets off the warning, but not once it's the gaps that run
 
 test "at the largest budget, the warning doesn't say to raise it" {
   set_time_limit(3m)
-  tab = large_blank_tab()
+  tab = blank_tab()
+  resize_for_exact_cells(tab)
   tab.type("Budget", "3000")
   zigzag(tab, 20, 780, 20, 31)
   expect announced(tab)
@@ -161,15 +149,12 @@ test "at the largest budget, the warning doesn't say to raise it" {
 }
 
 // Phones either way up, a tablet and a laptop.
-const windows = [(340, 600), (390, 664), (844, 390), (768, 1024), (1280, 800)]
+const windows_for_the_warning = [(340, 600), (390, 664), (844, 390), (768, 1024), (1280, 800)]
 
 test "the warning is in sight from the sheet and from the slider, and moves nothing" {
   set_time_limit(3m)
-  (width, height) = each(windows)
-  tab = open_blank_tab()
-  tab.add_touch_screen()
-  tab.resize(width, height)
-  tab.visit("/")
+  (width, height) = each(windows_for_the_warning)
+  tab = touch_tab(width, height)
   before = tab.bounding_boxes(css(".sheet, .toolbox, [aria-label=Budget]"))
 
   // Another tab makes the change, so that this one isn't scrolled.
@@ -208,7 +193,7 @@ test "on a short phone, the tools and the paints can be tapped while the warning
   expect chosen_tool(tab) == "Pop"
   if height == 664 {
     tap_where(tab, tab.bounding_box("Paint 4"))
-    expect tab.attribute("Paint 4", "aria-pressed") == "true"
+    expect is_chosen(tab, "Paint 4")
   }
 }
 

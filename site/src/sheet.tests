@@ -1,6 +1,7 @@
-import test_tabs { BrowserTab, css, open_blank_tab, open_tab }
+import test_tabs { BrowserTab, css, open_tab }
 import ./page_helpers {
-  blank_tab, bubble_count, drag_along, drawn, hold_along, pixels_to, point_at, saved_circles,
+  blank_tab, bubble_count, drag_along, drawn, hold_along, point_at, saved_circles, tap_cell,
+  touch_tab,
 }
 
 with test_tabs
@@ -47,17 +48,9 @@ test "a click with the shape tool is explained, and isn't a step to undo" {
   expect tab.is_disabled("Undo")
 }
 
-fn blank_phone() -> BrowserTab {
-  tab = open_blank_tab()
-  tab.add_touch_screen()
-  tab.resize(424, 900)  // The sheet is then 400 pixels wide.
-  tab.visit("/")
-  tab.click("Blank sheet")
-  tab
-}
-
 test "a second finger neither bends nor ends the first one's stroke" {
-  tab = blank_phone()
+  tab = touch_tab(424, 900)  // The sheet is then 400 pixels wide.
+  tab.click("Blank sheet")
   tab.finger_down(css(".sheet"), 100.0, 100.0)
   tab.finger_down(css(".sheet"), 300.0, 300.0, finger: 2)
   tab.finger_move(css(".sheet"), 350.0, 300.0, finger: 2)
@@ -69,7 +62,8 @@ test "a second finger neither bends nor ends the first one's stroke" {
 }
 
 test "a touch that the browser takes back paints nothing, and the next one works" {
-  tab = blank_phone()
+  tab = touch_tab(424, 900)  // The sheet is then 400 pixels wide.
+  tab.click("Blank sheet")
   tab.finger_down(css(".sheet"), 100.0, 100.0)
   tab.cancel_touch()
   expect bubble_count(tab) == 0
@@ -134,24 +128,19 @@ test "a mark from the keys is dropped when the focus leaves the sheet" {
 }
 
 test "the header's buttons fit a small phone" {
-  tab = open_blank_tab()
-  tab.add_touch_screen()
-  tab.resize(340, 700)
-  tab.visit("/")
+  tab = touch_tab(340, 700)
   save = tab.bounding_box("Save SVG")
   expect save.x + save.width <= 340.0
 }
 
 // Phones either way up, a tablet, a laptop and a low window.
-const windows = [
+const windows_for_the_sheet = [
   (340, 600), (375, 553), (390, 664), (568, 320), (844, 390), (768, 1024), (1280, 800), (1100, 420),
 ]
 
 test "the sheet has the paper's shape and fits the window, and upright so do the five tools" {
   set_time_limit(5m)
-  tab = open_blank_tab()
-  tab.add_touch_screen()
-  tab.visit("/")
+  tab = touch_tab(1280, 800)
 
   // Another tab makes the changes, so that this one isn't scrolled.
   other = open_tab("/")
@@ -162,7 +151,7 @@ test "the sheet has the paper's shape and fits the window, and upright so do the
   ] {
     other.type("Print size", size)
     other.click(turned)
-    for (width, height) in windows {
+    for (width, height) in windows_for_the_sheet {
       tab.resize(width, height)
       (sheet, tools) = (tab.bounding_box(css(".sheet")), tab.bounding_box(css(".tools")))
       expect (sheet.width / sheet.height).is_near(shape, 0.001) and sheet.height > 200.0
@@ -176,10 +165,7 @@ test "the sheet has the paper's shape and fits the window, and upright so do the
 
 test "the foot of the longest sheet can be painted and popped by mouse, keys and touch" {
   set_time_limit(3m)
-  tab = open_blank_tab()
-  tab.add_touch_screen()
-  tab.resize(1280, 800)
-  tab.visit("/")
+  tab = touch_tab(1280, 800)
   tab.type("Print size", "24 × 36 in")
   tab.click("Blank sheet")
   tab.type("Brush size", "100")
@@ -191,11 +177,7 @@ test "the foot of the longest sheet can be painted and popped by mouse, keys and
         for _ in 0..27 { tab.press("down") }
         for _ in 0..2 { tab.press("space") }
       }
-      else => {
-        (x, y) = pixels_to(tab, 400, 1140)
-        tab.finger_down(css(".sheet"), x, y)
-        tab.finger_up()
-      }
+      else => tap_cell(tab, 400, 1140)
     }
 
     expect bubble_count(tab) == 1 and drawn(tab, 1).is_about(400, 1140, 50)

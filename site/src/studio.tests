@@ -1,11 +1,13 @@
 import test_tabs { BrowserTab, css, open_tab }
-import ./page_helpers { blank_tab, bubble_count, drag_along, drawn, hold_along, saved_svg }
+import ./page_helpers {
+  blank_tab, bubble_count, click_bubble, drag_along, drawn, hold_along, is_asking, is_chosen,
+  saved_svg, stored_text, tab_showing,
+}
 
 with test_tabs
 
 test "a reload brings back the poster as it was last seen, even after Undo" {
-  tab = open_tab("/")
-  tab.click("Lettering")
+  tab = tab_showing("Lettering")
   tab.type("Budget", "200")
   largest = drawn(tab, 1)
   tab.click("Porcelain")
@@ -63,8 +65,6 @@ test "the page goes on working when the browser's storage is full" {
   expect bubble_count(tab) == 80
 }
 
-fn is_asking(tab: BrowserTab) -> Bool { tab.is_visible("Replace your poster?") }
-
 // Leaves a dab in the middle of the sheet, or pops what's there.
 fn press_sheet(tab: BrowserTab) {
   tab.press_in(css(".sheet"), "space")
@@ -78,8 +78,7 @@ fn dabbed_tab() -> BrowserTab {
 }
 
 test "the examples can be flipped through unasked, whatever the settings, and after a reload" {
-  tab = open_tab("/")
-  tab.click("Sunset sail")
+  tab = tab_showing("Sunset sail")
   tab.type("Budget", "500")
   tab.click("Crisp")
   tab.click("Orchard")
@@ -120,13 +119,11 @@ test "a stroke is still own work after a reload, and Escape keeps it byte for by
 
 test "replacing is one step, keeping is none, and own work follows Undo and Redo" {
   set_time_limit(2m)
-  tab = open_tab("/")
-  tab.click("Lettering")
+  tab = tab_showing("Lettering")
   lettering = saved_svg(tab)
   tab.click("Undo")
   tab.click("Pop")
-  largest = drawn(tab, 1)
-  drag_along(tab, [(largest.x.to_int_clamped(), largest.y.to_int_clamped())])
+  click_bubble(tab, drawn(tab, 1))
   popped = saved_svg(tab)
 
   tab.click("Lettering")
@@ -195,13 +192,13 @@ test "replaced work can be brought back just when the question said that it coul
   meanwhile: Meanwhile =
     each(:steps(59), :steps(60), :reload, :change_in_other_tab, :look_in_other_tab, :refusals)
   tab = dabbed_tab()
-  work = tab.stored(:local, "poster")
+  work = stored_text(tab)
   tab.click("Blank sheet")
   question = tab.texts(css("dialog p")).join(" ")
   tab.click("Replace")
   go_through(tab, meanwhile)
-  while tab.stored(:local, "poster") != work and tab.is_enabled("Undo") { tab.click("Undo") }
-  expect (tab.stored(:local, "poster") == work) == not warns_of(question, meanwhile)
+  while stored_text(tab) != work and tab.is_enabled("Undo") { tab.click("Undo") }
+  expect (stored_text(tab) == work) == not warns_of(question, meanwhile)
 }
 
 test "own work outlasts every setting, and what replaces it keeps them and isn't own work" {
@@ -212,7 +209,7 @@ test "own work outlasts every setting, and what replaces it keeps them and isn't
   tab.click("Reef fish")
   tab.click("Replace")
   expect bubble_count(tab) == 80 and drawn(tab, 1).color == "#c2553d"
-  expect tab.attribute("Loose", "aria-pressed") == "true"
+  expect is_chosen(tab, "Loose")
   tab.click("Blank sheet")
   expect not is_asking(tab) and bubble_count(tab) == 0
 }
@@ -246,9 +243,8 @@ test "a mark that changes no paint, and a pop that misses, aren't own work" {
 }
 
 test "an example that was stored before own work was tracked opens as it was, and asks" {
-  tab = open_tab("/")
-  tab.click("Sunset sail")
-  (before, text) = (saved_svg(tab), tab.stored(:local, "poster") else panic("it's stored"))
+  tab = tab_showing("Sunset sail")
+  (before, text) = (saved_svg(tab), stored_text(tab))
   old_text = text.replace(`,"holds_own_work":false`, "")
   expect not old_text.contains("holds_own_work")
   tab.store(:local, "poster", old_text)
@@ -286,11 +282,11 @@ test "the question stays while another tab paints, and neither answer loses that
 }
 
 test "a tab that missed another's work still asks before it replaces that" {
-  work = dabbed_tab().stored(:local, "poster")
+  work = stored_text(dabbed_tab())
   tab = open_tab("/", browser: "asleep")
   tab.store(:local, "poster", work, is_heard: false)
   tab.click("Blank sheet")
-  expect is_asking(tab) and tab.stored(:local, "poster") == work
+  expect is_asking(tab) and stored_text(tab) == work
 }
 
 test "own work that couldn't be stored is asked about too" {
@@ -306,7 +302,7 @@ test "while the page asks, no key or click behind it changes the poster" {
   tab = dabbed_tab()
   tab.click("Orchard")
   tab.click("Undo")
-  before = tab.stored(:local, "poster")
+  before = stored_text(tab)
   tab.click("Lettering")
 
   // A click beside the question lands on the sheet, or on Undo, and may take the focus from it.
@@ -315,7 +311,7 @@ test "while the page asks, no key or click behind it changes the poster" {
   for box in behind {
     for key in ["ctrl+z", "ctrl+shift+z", "p", "up"] {
       tab.press(key)
-      expect tab.stored(:local, "poster") == before
+      expect stored_text(tab) == before
     }
 
     tab.point_at(css("dialog"), box.x + 10.0 - question.x, box.y + 10.0 - question.y)
@@ -324,7 +320,7 @@ test "while the page asks, no key or click behind it changes the poster" {
   }
 
   for key in ["ctrl+z", "space", "space"] { tab.press(key) }
-  expect is_asking(tab) and tab.stored(:local, "poster") == before
+  expect is_asking(tab) and stored_text(tab) == before
   tab.press("escape")
   expect not is_asking(tab) and tab.is_enabled("Undo") and tab.is_enabled("Redo")
 }
@@ -333,7 +329,7 @@ test "a drag that's under way when the page asks changes nothing, and the next s
   set_time_limit(2m)
   (target, is_finger) = (each(css(".sheet"), "Budget", "Margin"), each(false, true))
   tab = dabbed_tab()
-  (before, dab) = (tab.stored(:local, "poster"), tab.attribute(css(".wet .stroke"), "d"))
+  (before, dab) = (stored_text(tab), tab.attribute(css(".wet .stroke"), "d"))
   if is_finger {
     // A finger's drag doesn't give its target the focus, so losing that can't be what ends it.
     tab.focus("Help")
@@ -348,9 +344,9 @@ test "a drag that's under way when the page asks changes nothing, and the next s
   // This is a click that moves neither the focus nor the pointer, as another finger's may be.
   tab.fire_event("Lettering", "click")
   if is_finger { tab.finger_up() } else { tab.pointer_up() }
-  expect is_asking(tab) and tab.stored(:local, "poster") == before
+  expect is_asking(tab) and stored_text(tab) == before
   tab.click("Keep it")
-  expect tab.stored(:local, "poster") == before and tab.value("Budget") == "1000"
+  expect stored_text(tab) == before and tab.value("Budget") == "1000"
   expect tab.value("Margin") == "0"
   expect tab.count(css(".overlay .stroke")) == 0 and tab.attribute(css(".wet .stroke"), "d") == dab
   drag_along(tab, [(100, 700)])

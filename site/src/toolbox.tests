@@ -1,5 +1,5 @@
 import test_tabs { css, open_tab }
-import ./page_helpers { blank_tab, count_colored, drag_along, drawn }
+import ./page_helpers { Drawn, blank_tab, chosen_tool, count_colored, drag_along, drawn }
 
 with test_tabs
 
@@ -23,7 +23,7 @@ test "a scheme changes the paper and every color, but moves nothing" {
   tab = open_tab("/")
   before = drawn(tab, 1)
   tab.click("Print shop")
-  expect drawn(tab, 1) == page_helpers.Drawn { ..before, color: "#d1273b" }
+  expect drawn(tab, 1) == Drawn { ..before, color: "#d1273b" }
   expect tab.value("Paper") == "#f7efdf"
 }
 
@@ -33,7 +33,7 @@ test "picking a color puts down the eraser or the pin, but not Shape or Recolor"
     each(("Eraser", "Brush"), ("Pop", "Brush"), ("Shape", "Shape"), ("Recolor", "Recolor"))
   tab.click(tool)
   tab.click("Paint 5")
-  expect tab.texts(css(".tools [aria-pressed=true]")) == [then]
+  expect chosen_tool(tab) == then
 }
 
 test "the eraser takes paint away, and the switch shows what's left" {
