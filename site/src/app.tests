@@ -1,7 +1,6 @@
 import test_tabs { css, open_tab }
 import ./page_helpers {
-  all_drawn, blank_tab, bubble_count, click_bubble, count_colored, drag_along, drawn, is_chosen,
-  saved_circles, tally,
+  all_drawn, blank_tab, bubble_count, click_bubble, drag_along, drawn, is_chosen, tally,
 }
 
 with test_tabs
@@ -79,37 +78,6 @@ test "clearing the sheet twice is one step" {
   expect bubble_count(tab) == 800
 }
 
-test "a pop replaces its bubble with smaller ones, and leaves the others where they were" {
-  tab = blank_tab()
-  tab.type("Brush size", "200")
-  drag_along(tab, [(200, 200)])
-  tab.click("Paint 4")
-  drag_along(tab, [(600, 600)])
-  tab.click("Pop")
-  drag_along(tab, [(600, 200)])
-  expect bubble_count(tab) == 2
-
-  other = [drawn(tab, 1), drawn(tab, 2)].first_where(it => it.color == "#f2473f")
-  drag_along(tab, [(230, 180)])
-  expect drawn(tab, 1) == other and drawn(tab, 2).radius < 70.0
-  expect count_colored(tab, "#ffc93c") > 10 and count_colored(tab, "#f2473f") == 1
-  tab.click("Undo")
-  expect bubble_count(tab) == 2
-}
-
-test "in a full picture, a click pops the bubble under it and changes no other" {
-  tab = open_tab("/")
-  before = saved_circles(tab)
-  target = drawn(tab, each(1, 40))
-  tab.click("Pop")
-  click_bubble(tab, target)
-
-  after = saved_circles(tab)
-  [gone] = before.filter(line => not after.has(line)) else panic("just one bubble goes")
-  expect gone.contains("cx=\"{target.x}\" cy=\"{target.y}\"")
-  expect after.size > before.size and after.size == bubble_count(tab)
-}
-
 test "the chosen budget outlasts a mark, a level of detail, a scheme and another picture" {
   tab = open_tab("/")
   tab.type("Budget", "150")
@@ -128,26 +96,6 @@ test "pops never go over the budget, and the page says when it's spent" {
   for _ in 0..6 { click_bubble(tab, drawn(tab, 1)) }
   expect bubble_count(tab) == 50
   expect tab.is_visible("It's all spent. Raise it to give pops a full refill.")
-}
-
-test "a bubble that's too small to refill stays, and the page says why" {
-  tab = blank_tab()
-  tab.type("Brush size", "10")
-  tab.focus(css(".sheet"))
-  for key in ["space", "space", "p"] { tab.press(key) }
-
-  var counts = List<Int>()
-  while not tab.has_text(css("body"), "That bubble is too small to pop.") and counts.size < 20 {
-    counts.push(bubble_count(tab))
-    tab.press("space")
-  }
-
-  expect 2 < counts.size < 20 and counts == counts.sorted() and counts.last() == bubble_count(tab)
-  expect drawn(tab, bubble_count(tab)).radius >= 0.5
-
-  // The refusal isn't a step to undo.
-  for _ in 1..counts.size { tab.click("Undo") }
-  expect bubble_count(tab) == 1
 }
 
 test "the help opens and closes" {

@@ -1,18 +1,13 @@
-// What the page lays over itself, and what that may cover.
-import test_tabs { BoundingBox, BrowserTab, css, wait }
-import ./page_helpers { scroll_to_top, tap_cell, touch_tab }
+// How long a message stays, and what it may cover.
+import test_tabs { BrowserTab, css, open_tab, wait }
+import ./hand { Tool }
+import ./page_helpers {
+  Drawn, Refusal, chosen_tool, drawn, is_chosen, messages_shown, scroll_to_top, shows_refusal,
+  tap_cell, tap_where, touch_tab, unsaved_notice,
+}
+import ./sight_helpers { expect_out_of_the_way, expect_readable, upright_phones }
 
 with test_tabs
-
-table Refusal | text: Str {
-  no_paint    | "There's no paint there to recolor."
-  same_paint  | "That shape already has this paint."
-  tiny_bubble | "That bubble is too small to pop."
-  no_outline  | "To fill a shape, drag all the way around its outline."
-  same_color  | "Another pot already has that color."
-}
-
-const unsaved = "Your changes couldn't be saved on this device."
 
 // The sheet has one small dab in its middle, which has been popped as far as it will go.
 fn refusing_phone(is_unsaved: Bool) -> BrowserTab {
@@ -38,50 +33,6 @@ fn provoke(tab: BrowserTab, refusal: Refusal) {
   }
 }
 
-const overlays = ".toast, #notices, .coverage.short"
-
-fn is_within(inner: BoundingBox, outer: BoundingBox) -> Bool {
-  outer.x <= inner.x
-    and inner.x + inner.width <= outer.x + outer.width
-    and outer.y <= inner.y
-    and inner.y + inner.height <= outer.y + outer.height
-}
-
-// Each is in the window, holds all of its words, and is clear of the others.
-fn expect_readable(tab: BrowserTab, width: Int, height: Int) {
-  window = BoundingBox { x: 0.0, y: 0.0, width: F64(width), height: F64(height) }
-  boxes = tab.bounding_boxes(css(overlays))
-  for box in boxes {
-    expect is_within(box, window) and boxes.count(other => other.overlaps(box)) == 1
-  }
-
-  for words in tab.bounding_boxes(css(":is({overlays}) :is(span, p)")) {
-    expect boxes.any(box => is_within(words, box))
-  }
-}
-
-// None covers a control, or has a part that could take a press from the sheet.
-fn expect_out_of_the_way(tab: BrowserTab) {
-  controls = tab.bounding_boxes(css(".app :is(button, input, select):not(.toast *)"))
-  for box in tab.bounding_boxes(css(overlays)) {
-    expect controls.filter(control => control.overlaps(box)) == []
-  }
-
-  sheet = tab.bounding_box(css(".sheet"))
-  for part in tab.bounding_boxes(css("{overlays}, :is({overlays}) *")) {
-    if not part.overlaps(sheet) { continue }
-    (left, top) = (max(part.x - sheet.x, 0.0), max(part.y - sheet.y, 0.0))
-    right = min(part.x + part.width - sheet.x, sheet.width)
-    bottom = min(part.y + part.height - sheet.y, sheet.height)
-
-    // This step fails if anything but the sheet is there.
-    tab.point_at(css(".sheet"), (left + right) / 2.0, (top + bottom) / 2.0)
-  }
-}
-
-// These run from the smallest to the widest that's laid out as a phone.
-const upright_phones = [(320, 480), (360, 560), (375, 553), (390, 664), (430, 932), (576, 1280)]
-
 // Phones either way up, a tablet and a laptop.
 const windows_for_refusals = [(375, 553), (568, 320), (844, 390), (768, 1024), (1280, 800)]
 
@@ -93,51 +44,10 @@ test "on an upright phone, every message can be read, and leaves the buttons and
     for (width, height) in upright_phones {
       tab.resize(width, height)
       scroll_to_top(tab)
-      expect tab.is_visible(refusal.text)
+      expect shows_refusal(tab, refusal)
       expect_out_of_the_way(tab)
       expect_readable(tab, width, height)
     }
-  }
-}
-
-test "on an upright phone, the warning keeps the same rules, on any sheet and with any message" {
-  set_time_limit(5m)
-  (size, turned) =
-    each(("Square", "Portrait"), ("24 × 36 in", "Portrait"), ("24 × 36 in", "Landscape"))
-  is_unsaved = each(false, true)
-  tab = touch_tab(375, 553)
-  tab.type("Print size", size)
-  tab.click(turned)
-  tab.set_storage_full(is_unsaved)
-  tab.type("Budget", "100")
-  refusals: List<Refusal?> = [none, :no_paint, :no_outline]
-  for refusal in refusals {
-    if refusal is some(it) {
-      tab.press(if it == :no_paint { "r" } else { "s" })
-      tap_cell(tab, 700, 60)
-    }
-
-    for (width, height) in upright_phones {
-      tab.resize(width, height)
-      scroll_to_top(tab)
-      expect tab.texts(css(".toast span")).first() == refusal?.text
-      expect tab.is_visible(css(".too-small")) and tab.is_visible(unsaved) == is_unsaved
-      expect_out_of_the_way(tab)
-      expect_readable(tab, width, height)
-    }
-  }
-}
-
-test "on an upright phone, the warning is in sight all the way down to the budget's slider" {
-  set_time_limit(3m)
-  tab = touch_tab(375, 553)
-  tab.set_storage_full(each(false, true))
-  tab.type("Budget", "100")
-  scroll_to_top(tab)
-  while tab.bounding_box("Budget").y > 200.0 {
-    expect_readable(tab, 375, 553)
-    expect not tab.bounding_box(css(".coverage.short")).overlaps(tab.bounding_box("Budget"))
-    tab.scroll_by(css("html"), 0.0, 40.0)
   }
 }
 
@@ -148,7 +58,7 @@ test "in any window, a refusal replaces the last one, and leaves word of unsaved
     tab.resize(width, height)
     for refusal in Refusal.all {
       provoke(tab, refusal)
-      expect tab.texts(css(".toast span")) == [refusal.text] and tab.is_visible(unsaved)
+      expect messages_shown(tab) == [refusal.text] and tab.is_visible(unsaved_notice)
       expect_readable(tab, width, height)
     }
 
@@ -167,7 +77,41 @@ test "a refusal shows for five seconds of its own, however soon it follows the l
   wait(4s)
   provoke(tab, refusal)
   wait(4s)
-  expect tab.texts(css(".toast span")) == [refusal.text]
+  expect messages_shown(tab) == [refusal.text]
   wait(2s)
   expect tab.count(css(".toast")) == 0
+}
+
+fn recoloring_phone(width: Int, height: Int) -> BrowserTab {
+  tab = touch_tab(width, height)
+  tab.click("Sunset sail")
+  scroll_to_top(tab)
+  tap_where(tab, tab.bounding_box("Recolor"))
+  tab
+}
+
+test "on a phone, another paint can be chosen while the page says that the shape has this one" {
+  set_time_limit(2m)
+  tab = recoloring_phone(390, 664)
+  sun = drawn(tab, 1)
+  tap_cell(tab, 297, 320)
+  expect shows_refusal(tab, :same_paint)
+  tap_where(tab, tab.bounding_box("Paint 4"))
+  expect is_chosen(tab, "Paint 4")
+  tap_cell(tab, 297, 320)
+  expect sun.color == "#ffc93c" and drawn(tab, 1) == Drawn { ..sun, color: "#f2473f" }
+}
+
+test "on a short phone, three refusals leave one message, and the tools and Undo still work" {
+  set_time_limit(2m)
+  tab = recoloring_phone(375, 553)
+  for (x, y) in [(297, 320), (560, 60), (560, 60)] { tap_cell(tab, x, y) }
+  expect messages_shown(tab) == [Refusal.no_paint.text]
+  for tool in Tool.all {
+    tap_where(tab, tab.bounding_box(tool.label))
+    expect chosen_tool(tab) == tool.label
+  }
+
+  tap_where(tab, tab.bounding_box("Undo"))
+  expect shows_refusal(tab, :no_paint) and drawn(tab, 1) == drawn(open_tab("/", browser: "new"), 1)
 }

@@ -6,6 +6,16 @@ import ./circle { in_cells }
 import ./runs { Run }
 import ./stored { Stored }
 
+pub table Refusal | text: Str {
+  no_paint        | "There's no paint there to recolor."
+  same_paint      | "That shape already has this paint."
+  tiny_bubble     | "That bubble is too small to pop."
+  no_outline      | "To fill a shape, drag all the way around its outline."
+  same_color      | "Another pot already has that color."
+}
+
+pub const unsaved_notice = "Your changes couldn't be saved on this device."
+
 // A first visit, after a click on one of the pictures to start from.
 pub fn tab_showing(picture: Str) -> BrowserTab {
   tab = open_tab("/")
@@ -45,6 +55,11 @@ pub fn chosen_tool(tab: BrowserTab) -> Text {
 pub fn is_chosen(tab: BrowserTab, button: Str) -> Bool {
   tab.attribute(button, "aria-pressed") == "true"
 }
+
+pub fn shows_refusal(tab: BrowserTab, refusal: Refusal) -> Bool { tab.is_visible(refusal.text) }
+
+// The text of each message that's showing.
+pub fn messages_shown(tab: BrowserTab) -> List<Text> { tab.texts(css(".toast span")) }
 
 pub fn is_asking(tab: BrowserTab) -> Bool { tab.is_visible("Replace your poster?") }
 

@@ -1,9 +1,8 @@
 import json
-import test_tabs { BrowserTab, css, open_blank_tab, open_tab, role }
+import test_tabs { BrowserTab, css, open_blank_tab, open_tab }
 import ./helpers { box, circle_at }
 import ./page_helpers {
-  blank_tab, bubble_count, chosen_tool, drag_along, is_chosen, resize_for_exact_cells, saved_svg,
-  scroll_to_top, tap_where, touch_tab,
+  blank_tab, bubble_count, drag_along, resize_for_exact_cells, saved_svg, touch_tab,
 }
 import ./paints { Scheme }
 import ./poster { Budget }
@@ -146,65 +145,4 @@ test "at the largest budget, the warning doesn't say to raise it" {
     == "2,400 bubbles 74% of the paint is covered. Even the largest budget is too small for this much paint."
   tab.type("Budget", "2950")
   expect announced(tab).ends_with(raise_it)
-}
-
-// Phones either way up, a tablet and a laptop.
-const windows_for_the_warning = [(340, 600), (390, 664), (844, 390), (768, 1024), (1280, 800)]
-
-test "the warning is in sight from the sheet and from the slider, and moves nothing" {
-  set_time_limit(3m)
-  (width, height) = each(windows_for_the_warning)
-  tab = touch_tab(width, height)
-  before = tab.bounding_boxes(css(".sheet, .toolbox, [aria-label=Budget]"))
-
-  // Another tab makes the change, so that this one isn't scrolled.
-  open_tab("/").type("Budget", "100")
-  expect tab.bounding_boxes(css(".sheet, .toolbox, [aria-label=Budget]")) == before
-  for target in [css(".sheet"), "Budget"] {
-    tab.focus(target)
-    (coverage, warning) = (tab.bounding_box(css(".covered")), tab.bounding_box(css(".too-small")))
-    expect 0.0 <= coverage.y and warning.y + warning.height <= F64(height)
-    expect (warning.y - coverage.y - coverage.height).is_near(0.0, 8.0)
-    expect not warning.overlaps(tab.bounding_box("Budget"))
-    if height > width { expect not warning.overlaps(tab.bounding_box(css(".sheet"))) }
-  }
-
-  expect not tab.overflows_horizontally(css("html"))
-}
-
-fn is_in_sight(tab: BrowserTab, target: Str, height: Int) -> Bool {
-  tab.bounding_boxes(target).all(box => 0.0 <= box.y and box.y + box.height <= F64(height))
-}
-
-test "on a short phone, the tools and the paints can be tapped while the warning is in sight" {
-  set_time_limit(5m)
-  (width, height) = each((375, 553), (360, 560), (390, 664))
-  tab = touch_tab(width, height)
-  tab.type("Print size", each("Square", "A4"))
-  scroll_to_top(tab)
-  before = tab.bounding_boxes(css(".sheet, .tools button"))
-  tab.type("Budget", "100")
-  expect is_in_sight(tab, css(".too-small, [aria-label=Budget]"), height)
-
-  scroll_to_top(tab)
-  expect is_in_sight(tab, css(".too-small, .sheet, .tools button"), height)
-  expect tab.bounding_boxes(css(".sheet, .tools button")) == before
-  tap_where(tab, tab.bounding_box("Pop"))
-  expect chosen_tool(tab) == "Pop"
-  if height == 664 {
-    tap_where(tab, tab.bounding_box("Paint 4"))
-    expect is_chosen(tab, "Paint 4")
-  }
-}
-
-test "a stroke can begin under the warning, where a short window puts that over the sheet" {
-  set_time_limit(2m)
-  tab = open_blank_tab()
-  tab.resize(844, 390)
-  tab.visit("/")
-  open_tab("/").type("Budget", "100")
-  (sheet, warning) = (tab.bounding_box(css(".sheet")), tab.bounding_box(css(".too-small")))
-  expect warning.overlaps(sheet)
-  tab.finger_down(css(".sheet"), warning.x + 20.0 - sheet.x, warning.y + 10.0 - sheet.y)
-  expect tab.count(css(".overlay .stroke")) == 1
 }

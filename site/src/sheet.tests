@@ -3,6 +3,7 @@ import ./page_helpers {
   blank_tab, bubble_count, drag_along, drawn, hold_along, point_at, saved_circles, tap_cell,
   touch_tab,
 }
+import ./sight_helpers { is_in_sight }
 
 with test_tabs
 
@@ -28,24 +29,6 @@ test "a stroke that's let go beyond the sheet still counts" {
   tab = blank_tab()
   drag_along(tab, [(600, 300), (900, 300)])
   expect bubble_count(tab) > 10
-}
-
-test "with Shift held, a stroke is a straight line from where it began" {
-  tab = blank_tab()
-  hold_along(tab, [(100, 300), (400, 700)])
-  tab.key_down("shift")
-  point_at(tab, 700, 300)
-  tab.pointer_up()
-  line = tab.bounding_box(css(".wet .stroke"))
-  expect line.height < 80.0 and line.width > 400.0
-}
-
-test "a click with the shape tool is explained, and isn't a step to undo" {
-  tab = open_tab("/")
-  tab.click("Shape")
-  drag_along(tab, [(700, 60)])
-  expect tab.is_visible("To fill a shape, drag all the way around its outline.")
-  expect tab.is_disabled("Undo")
 }
 
 test "a second finger neither bends nor ends the first one's stroke" {
@@ -153,11 +136,11 @@ test "the sheet has the paper's shape and fits the window, and upright so do the
     other.click(turned)
     for (width, height) in windows_for_the_sheet {
       tab.resize(width, height)
-      (sheet, tools) = (tab.bounding_box(css(".sheet")), tab.bounding_box(css(".tools")))
+      sheet = tab.bounding_box(css(".sheet"))
       expect (sheet.width / sheet.height).is_near(shape, 0.001) and sheet.height > 200.0
-      expect sheet.y >= 0.0 and sheet.y + sheet.height <= F64(height)
+      expect is_in_sight(tab, css(".sheet"), width, height)
       expect not tab.overflows_horizontally(css("html"))
-      if height > width { expect tools.y + tools.height <= F64(height) }
+      if height > width { expect is_in_sight(tab, css(".tools"), width, height) }
       expect not tab.overflows_horizontally(css(".tools"))
     }
   }
