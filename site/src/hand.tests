@@ -1,8 +1,9 @@
 // What each tool does. Recolor has a file of its own, recolor.tests.
 import test_tabs { css, open_tab }
 import ./page_helpers {
-  blank_tab, bubble_count, chosen_tool, click_bubble, count_colored, drag_along, drawn, hold_along,
-  point_at, saved_circles, shows_refusal,
+  Drawn, blank_tab, bubble_count, chosen_tool, click_bubble, count_colored, drag_along, drawn,
+  exact_tab, hold_along, messages_shown, point_at, saved_circles, shows_refusal, stored_paint,
+  stored_text,
 }
 
 with test_tabs
@@ -24,6 +25,15 @@ test "with Shift held, a stroke is a straight line from where it began" {
   tab.pointer_up()
   line = tab.bounding_box(css(".wet .stroke"))
   expect line.height < 80.0 and line.width > 400.0
+}
+
+test "Shift doesn't straighten an outline" {
+  tab = exact_tab()
+  for button in ["Blank sheet", "Shape"] { tab.click(button) }
+  tab.key_down("shift")
+  drag_along(tab, [(100, 100), (500, 100), (500, 500), (100, 500)])
+  expect stored_paint(tab).sum(run => run.right - run.left) == 160_000
+  expect drawn(tab, 1) == Drawn { x: 300.0, y: 300.0, radius: 199.78, color: "#ffc93c" }
 }
 
 test "a click with the shape tool is explained, and isn't a step to undo" {
@@ -81,6 +91,21 @@ test "in a full picture, a click pops the bubble under it and changes no other" 
   [gone] = before.filter(line => not after.has(line)) else panic("just one bubble goes")
   expect gone.contains("cx=\"{target.x}\" cy=\"{target.y}\"")
   expect after.size > before.size and after.size == bubble_count(tab)
+}
+
+test "Pop rings the bubble that it's over, and a click that misses does nothing" {
+  set_time_limit(2m)
+  tab = exact_tab()
+  for button in ["Sunset sail", "Pop"] { tab.click(button) }
+  before = stored_text(tab)
+
+  // The tool's own small circle is drawn last, after any ring.
+  ring = css(".cursor:not(:last-child)")
+  point_at(tab, 297, 320)
+  expect ["cx", "cy", "r"].filter_map(name => tab.attribute(ring, name))
+    == ["296.97", "320.04", "154.23"]
+  drag_along(tab, [(560, 60)])
+  expect tab.count(ring) == 0 and stored_text(tab) == before and messages_shown(tab) == []
 }
 
 test "a bubble that's too small to refill stays, and the page says why" {

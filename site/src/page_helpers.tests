@@ -25,8 +25,12 @@ pub fn tab_showing(picture: Str) -> BrowserTab {
 
 pub fn blank_tab() -> BrowserTab { tab_showing("Blank sheet") }
 
-// The square sheet is then 800 pixels wide, so the pointer lands on exact cells.
-pub fn resize_for_exact_cells(tab: BrowserTab) { tab.resize(1600, 920) }
+// A first visit, with the square sheet 800 pixels wide. The pointer then lands on exact cells.
+pub fn exact_tab() -> BrowserTab {
+  tab = open_tab("/")
+  tab.resize(1600, 920)
+  tab
+}
 
 pub fn touch_tab(width: Int, height: Int) -> BrowserTab {
   tab = open_blank_tab()

@@ -3,8 +3,8 @@ import test_tabs { BrowserTab, css, open_tab }
 import ./helpers { attribute }
 import ./page_helpers {
   Drawn, all_drawn, blank_tab, bubble_count, click_bubble, count_colored, drag_along, drawn,
-  is_asking, resize_for_exact_cells, saved_circles, saved_svg, shows_refusal, stored_paint,
-  tab_showing, touch_tab,
+  exact_tab, is_asking, saved_circles, saved_svg, shows_refusal, stored_paint, tab_showing,
+  touch_tab,
 }
 import ./point { Point }
 import ./sight_helpers { is_in_sight }
@@ -101,8 +101,8 @@ test "a refused recoloring is explained, and is neither a step nor own work, as 
 
 test "a press in a gap recolors its half of a cut stroke, beneath the bubbles too, and for good" {
   set_time_limit(3m)
-  tab = blank_tab()
-  resize_for_exact_cells(tab)
+  tab = exact_tab()
+  tab.click("Blank sheet")
   tab.type("Brush size", "100")
   drag_along(tab, [(100, 400), (700, 400)])
   tab.click("Eraser")

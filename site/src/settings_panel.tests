@@ -1,9 +1,7 @@
 import json
 import test_tabs { BrowserTab, css, open_blank_tab, open_tab }
 import ./helpers { box, circle_at }
-import ./page_helpers {
-  blank_tab, bubble_count, drag_along, resize_for_exact_cells, saved_svg, touch_tab,
-}
+import ./page_helpers { bubble_count, drag_along, exact_tab, saved_svg, touch_tab }
 import ./paints { Scheme }
 import ./poster { Budget }
 import ./runs { runs_of }
@@ -126,8 +124,8 @@ fn zigzag(tab: BrowserTab, left: Int, right: Int, top: Int, points: Int) {
 
 test "a starved zigzag sets off the warning, but not once it's the gaps that run out" {
   set_time_limit(3m)
-  tab = blank_tab()
-  resize_for_exact_cells(tab)
+  tab = exact_tab()
+  tab.click("Blank sheet")
   expect announced(tab) == "0 bubbles Nothing is painted yet."
   zigzag(tab, 60, 740, 250, 20)
   expect announced(tab) == "800 bubbles 61% of the paint is covered. {raise_it}"
@@ -137,8 +135,8 @@ test "a starved zigzag sets off the warning, but not once it's the gaps that run
 
 test "at the largest budget, the warning doesn't say to raise it" {
   set_time_limit(3m)
-  tab = blank_tab()
-  resize_for_exact_cells(tab)
+  tab = exact_tab()
+  tab.click("Blank sheet")
   tab.type("Budget", "3000")
   zigzag(tab, 20, 780, 20, 31)
   expect announced(tab)

@@ -1,7 +1,7 @@
 import test_tabs { BrowserTab, css, open_tab }
 import ./page_helpers {
-  blank_tab, bubble_count, drag_along, drawn, hold_along, point_at, saved_circles, tap_cell,
-  touch_tab,
+  blank_tab, bubble_count, drag_along, drawn, exact_tab, hold_along, point_at, saved_circles,
+  tap_cell, touch_tab,
 }
 import ./sight_helpers { is_in_sight }
 
@@ -29,6 +29,17 @@ test "a stroke that's let go beyond the sheet still counts" {
   tab = blank_tab()
   drag_along(tab, [(600, 300), (900, 300)])
   expect bubble_count(tab) > 10
+}
+
+// A test tab can't drag with the right button, so test/right_button.py does.
+test "the right button paints nothing, and the keys don't save a blank sheet" {
+  tab = exact_tab()
+  tab.click("Blank sheet")
+  point_at(tab, 100, 300)
+  tab.right_click(css(".sheet"))
+  expect tab.is_visible("Nothing is painted yet.")
+  tab.press("ctrl+s")
+  expect tab.downloads().is_empty()
 }
 
 test "a second finger neither bends nor ends the first one's stroke" {

@@ -1,7 +1,7 @@
 import test_tabs { BrowserTab, css, open_tab }
 import ./page_helpers {
-  blank_tab, bubble_count, click_bubble, drag_along, drawn, hold_along, is_asking, is_chosen,
-  saved_svg, stored_text, tab_showing,
+  blank_tab, bubble_count, chosen_tool, click_bubble, drag_along, drawn, exact_tab, hold_along,
+  is_asking, is_chosen, saved_svg, stored_text, tab_showing,
 }
 
 with test_tabs
@@ -14,6 +14,21 @@ test "a reload brings back the poster as it was last seen, even after Undo" {
   tab.click("Undo")
   tab.reload()
   expect bubble_count(tab) == 160 and drawn(tab, 1) == largest and tab.value("Budget") == "200"
+}
+
+test "the tool, the paint, the size and the switch are no part of the poster, and aren't kept" {
+  set_time_limit(2m)
+  tab = exact_tab()
+  tab.click("Sunset sail")
+  file = saved_svg(tab)
+  for button in ["Paint 5", "Eraser", "Show the paint beneath"] { tab.click(button) }
+  tab.type("Brush size", "200")
+  expect saved_svg(tab) == file and tab.is_checked("Show the paint beneath")
+
+  tab.reload()
+  expect saved_svg(tab) == file and not tab.is_checked("Show the paint beneath")
+  expect chosen_tool(tab) == "Brush" and is_chosen(tab, "Paint 2")
+  expect tab.value("Brush size") == "70"
 }
 
 test "a step that's redone is kept too" {
