@@ -125,9 +125,9 @@ h1 { margin: 0 auto 0 0; font-size: 1.35rem; font-weight: 800; letter-spacing: -
 .settings p { margin: 0; font-size: 0.8125rem; line-height: 1.35; color: var(--quiet) }
 .settings .count b { font-size: 2.25rem; line-height: 1; letter-spacing: -0.03em; color: var(--strong) }
 .spare { min-height: 2lh }
-.room { display: grid; font-size: 0.8125rem; line-height: 1.35 }
-.room::before { content: attr(data-for); visibility: hidden }
-.room::before, .room > p { grid-area: 1 / 1 }
+.held-space { display: grid; font-size: 0.8125rem; line-height: 1.35 }
+.held-space::before { content: attr(data-for); visibility: hidden }
+.held-space::before, .held-space > p { grid-area: 1 / 1 }
 .coverage { display: grid; gap: 0.2rem; margin: 0 -0.5rem -0.5rem; padding: 0.35rem 0.5rem; border-radius: var(--radius) }
 .coverage.short { background: var(--caution) }
 .coverage.short p { color: var(--strong) }
@@ -227,7 +227,7 @@ h1 { margin: 0 auto 0 0; font-size: 1.35rem; font-weight: 800; letter-spacing: -
   .toast button { display: none }
 
   .coverage { gap: 0; margin-inline: -1rem; padding: 0.125rem 1rem }
-  .coverage p, .coverage .room { line-height: 1.15 }
+  .coverage p, .coverage .held-space { line-height: 1.15 }
   .coverage.short { bottom: calc(100% - var(--warning-foot)) }
 
   /* It goes back to its place as soon as that's in the window, in a browser that can tell. */

@@ -16,7 +16,7 @@ pub const listed: List<Command<Action>> = [
   Command { id: :tool(:brush), label: "Brush", keys: "b" },
   Command { id: :tool(:shape), label: "Shape", keys: "s" },
   Command { id: :tool(:eraser), label: "Eraser", keys: "e" },
-  Command { id: :tool(:pin), label: "Pop", keys: "p" },
+  Command { id: :tool(:pop), label: "Pop", keys: "p" },
   Command { id: :tool(:recolor), label: "Recolor", keys: "r" },
   Command { id: :resize(-10), label: "Smaller brush", keys: "[" },
   Command { id: :resize(10), label: "Larger brush", keys: "]" },

@@ -9,7 +9,7 @@ pub table Tool | label: Str | hint: Str {
   brush        | "Brush"    | "Drag to paint, and let go to watch it fill with bubbles."
   shape        | "Shape"    | "Drag around an outline, and let go to fill it."
   eraser       | "Eraser"   | "Drag to take paint away. What's left fills again."
-  pin          | "Pop"      | "Pop a bubble to refill its space. The rest stay put."
+  pop          | "Pop"      | "Pop a bubble to refill its space. The rest stay put."
   recolor      | "Recolor"  | "Press on a shape to give it the chosen paint."
 }
 
@@ -20,8 +20,8 @@ pub type Width = Int where thinnest <= it <= widest
 // A move that's shorter than this, in cells, adds no point to a mark.
 const least_move = 1.5
 
-// The pin finds a bubble that it misses by this many cells, since some are tiny.
-const pin_slop = 5.0
+// Pop finds a bubble that it misses by this many cells, since some are tiny.
+const pop_slop = 5.0
 
 pub var tool = Tool.brush
 pub var pot: Pot = 2
@@ -46,13 +46,13 @@ pub fn press(at: Point) {
     :brush => Mark { style: :stroke(F64(@width)), ink: @pot, path: [at] }
     :shape => Mark { style: :shape, ink: @pot, path: [at] }
     :eraser => Mark { style: :stroke(F64(@width)), ink: bare, path: [at] }
-    :pin => return pop_at(at)
+    :pop => return pop_at(at)
     :recolor => return recolor_at(at)
   }
 }
 
-// The position in the foam of the bubble that the pin would pop.
-pub fn target_at(point: Point) -> Size? { studio.current.bubble_at(point, pin_slop) }
+// The position in the foam of the bubble that a press here would pop.
+pub fn target_at(point: Point) -> Size? { studio.current.bubble_at(point, pop_slop) }
 
 fn pop_at(point: Point) {
   index = target_at(point) else return

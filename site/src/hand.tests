@@ -8,7 +8,7 @@ import ./page_helpers {
 
 with test_tabs
 
-test "picking a color puts down the eraser or the pin, but not Shape or Recolor" {
+test "picking a color puts down Eraser or Pop, but not Shape or Recolor" {
   tab = open_tab("/")
   (before, after) =
     each(("Eraser", "Brush"), ("Pop", "Brush"), ("Shape", "Shape"), ("Recolor", "Recolor"))

@@ -40,8 +40,8 @@ pub view PrintPanel() {
       on.settle={studio.set_layout(Layout { ..@chosen, margin: value })}
     />
 
-    // Room is kept for the notice, so that nothing moves when it comes.
-    <div class="room" role="status" data-for={kept_notice}>
+    // Space is held for the notice, so that nothing moves when it comes.
+    <div class="held-space" role="status" data-for={kept_notice}>
       if studio.current.hidden.has_paint() { <p class="kept">{kept_notice}</p> }
     </div>
   </aside>

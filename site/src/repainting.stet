@@ -1,5 +1,5 @@
 // Which bubbles stay when the paint changes, and which are new.
-import ./changes { is_touched, untouched_paint }
+import ./touched_shapes { is_touched, untouched_paint }
 import ./circle { Circle, are_apart, cell_of }
 import ./detail { Detail }
 import ./foam { Foam, first_fill, four_fifths }

@@ -80,8 +80,8 @@ view Coverage() {
       }
     </p>
 
-    // Room is kept for the longer warning, so that the controls below stay still.
-    <div class="room" data-for={raise_warning}>
+    // Space is held for the longer warning, so that the controls below stay still.
+    <div class="held-space" data-for={raise_warning}>
       if @is_short { <p class="too-small">{@warning}</p> }
     </div>
   </div>

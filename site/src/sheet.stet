@@ -158,7 +158,7 @@ view Layer(children: view(), ...svg) {
 }
 
 view Cursor(at: Point) {
-  if hand.tool == :pin and hand.target_at(at) is some(index) {
+  if hand.tool == :pop and hand.target_at(at) is some(index) {
     <Ring class="cursor" around={studio.current.foam.bubbles[index].circle}/>
   }
 

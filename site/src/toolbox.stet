@@ -41,7 +41,7 @@ view ToolIcon(tool: Tool) {
     :brush => <Icon name={icons.brush}/>
     :shape => <Icon name={icons.lasso}/>
     :eraser => <Icon name={icons.eraser}/>
-    :pin => <Icon name={icons.pin}/>
+    :pop => <Icon name={icons.pin}/>
     :recolor => <Icon name={icons.paint_bucket}/>
   }
 }
@@ -64,7 +64,7 @@ view Mixer() {
   // A new key puts the field back to its pot's color.
   var refusals = 0
 
-  fn recolor_pot(color: Color) {
+  fn change_pot_color(color: Color) {
     if studio.current.paints.with_color(hand.pot, color) is some(paints) {
       studio.set_paints(paints)
     } else {
@@ -81,7 +81,7 @@ view Mixer() {
           type="color"
           key={@refusals}
           value={studio.current.paints.color(hand.pot)}
-          on.change={recolor_pot(value)}
+          on.change={change_pot_color(value)}
         />
         "This paint"
       </label>
