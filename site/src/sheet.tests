@@ -1,4 +1,5 @@
 import test_tabs { BrowserTab, css, open_tab }
+import ./examples { Example }
 import ./page_helpers {
   blank_tab, bubble_count, drag_along, drawn, exact_tab, hold_along, point_at, saved_circles,
   tap_cell, touch_tab,
@@ -218,4 +219,45 @@ test "a line shows the margin, and a stroke is cut off at the usable cells" {
 
   hold_along(tab, [(0, 100), (300, 100)])
   expect tab.attribute(css(".overlay svg:has(.stroke)"), "viewBox") == "39 -127 722 1054"
+}
+
+// How many marks are drawn as wet paint, and how many bubbles as bursting.
+fn wet_and_bursting(tab: BrowserTab) -> (Int, Int) {
+  (tab.count(css(".wet path")), tab.count(css(".burst")))
+}
+
+test "the first example is wet on a first visit, and a stored poster isn't" {
+  tab = open_tab("/")
+  expect wet_and_bursting(tab) == (Example.fish.marks().size, 0)
+  tab.click("Orchard")
+  tab.reload()
+  expect wet_and_bursting(tab) == (0, 0)
+}
+
+test "wet paint and a burst outlast a setting, but not what may take their paint away" {
+  set_time_limit(2m)
+  (change, left) = each(
+    ("Orchard", (1, 1)),
+    ("Crisp", (1, 1)),
+    ("the budget", (1, 1)),
+    ("a mark", (1, 0)),
+    ("a recoloring", (0, 0)),
+    ("Landscape", (0, 0)),
+    ("Undo", (0, 0)),
+    ("another tab", (0, 0)),
+  )
+
+  tab = blank_tab()
+  tab.focus(css(".sheet"))
+  for key in ["space", "space", "p", "space"] { tab.press(key) }
+  expect wet_and_bursting(tab) == (1, 1)
+  match change {
+    "the budget" => tab.type("Budget", "100")
+    "a mark" => for key in ["4", "space", "space"] { tab.press(key) }
+    "a recoloring" => for key in ["r", "4", "space"] { tab.press(key) }
+    "another tab" => open_tab("/").click("Orchard")
+    button => tab.click(button)
+  }
+
+  expect wet_and_bursting(tab) == left
 }
