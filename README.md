@@ -202,7 +202,7 @@ Chromium, for what Stet's test tabs can't do.
 | The search | packing, room, middles, detail, disc, point |
 | Gestures and pictures | marks, examples |
 | Files and storage | svg_file, png_file, stored, runs, downloads |
-| The page's state | studio, hand, commands, messages |
+| The page's state | studio, hand, effects, commands, messages |
 | Its views | app, sheet, drawing, toolbox, settings_panel, print_panel, slider, help |
 
 The page uses Stet's look, icons, dialog, toasts, tooltips, shortcuts and extra/undo. It leaves

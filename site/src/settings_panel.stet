@@ -1,5 +1,6 @@
 // The count of bubbles, the settings that decide it, and pictures to start from.
 import ./detail { Detail }
+import ./effects
 import ./examples { Example }
 import ./poster { least_budget, most_budget }
 import ./slider { Slider }
@@ -33,8 +34,8 @@ pub view Settings() {
       <input
         type="checkbox"
         role="switch"
-        checked={studio.shows_paint}
-        on.change={studio.show_paint(checked)}
+        checked={effects.shows_paint}
+        on.change={effects.show_paint(checked)}
       />
       "Show the paint beneath"
     </label>

@@ -1,6 +1,7 @@
 // The sheet that's painted on.
 import ./area { square_cells }
 import ./drawing { Bubbles, CutTo, MarginLine, MarkPicture, PaintedGround, Ring }
+import ./effects
 import ./hand
 import ./point { Point }
 import ./studio
@@ -114,15 +115,15 @@ pub view Sheet() {
     on.pointercancel={if not is_intruding(event) { hand.cancel() }}
     on.pointerleave={if hand.mark is none { @cursor = none }}
   >
-    if studio.shows_paint {
+    if effects.shows_paint {
       <Layer class="ground">
         <PaintedGround ground={studio.current.foam.ground} paints={@paints}/>
       </Layer>
     }
-    <Layer class="wet" key={studio.wet.serial}>
+    <Layer class="wet" key={effects.wet.serial}>
       <CutTo area={@usable}>
-        <CutTo area={studio.wet.area}>
-          for i, mark in studio.wet.marks key i { <MarkPicture mark={mark} paints={@paints}/> }
+        <CutTo area={effects.wet.area}>
+          for i, mark in effects.wet.marks key i { <MarkPicture mark={mark} paints={@paints}/> }
         </CutTo>
       </CutTo>
     </Layer>
@@ -134,7 +135,7 @@ pub view Sheet() {
       if hand.mark is some(mark) {
         <CutTo area={@usable}><MarkPicture mark={mark} paints={@paints}/></CutTo>
       }
-      if studio.bursting is some(bubble) {
+      if effects.bursting is some(bubble) {
         <Ring
           class="burst"
           key={bubble.circle}

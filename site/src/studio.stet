@@ -2,10 +2,10 @@
 import storage
 import extra/undo
 import widgets/dialog
-import ./area { Area, everywhere, square_sheet }
+import ./area { square_sheet }
 import ./detail { Detail }
+import ./effects
 import ./examples { Example }
-import ./foam { Bubble }
 import ./ground { Pot }
 import ./layout { Layout }
 import ./marks { Mark }
@@ -13,6 +13,7 @@ import ./paints { Paints, Scheme }
 import ./poster { Budget, Poster }
 import ./stored { Stored, stored_form }
 
+const first_example = Example.fish
 const first_budget = 1000
 
 // Each step may hold a whole sheet of paint.
@@ -27,25 +28,12 @@ var history = undo.History<Poster>.new(max_steps: undo_steps)
 pub live can_undo = @history.can_undo()
 pub live can_redo = @history.can_redo()
 
-// The newest marks show as wet paint while their bubbles grow. A new serial starts that afresh.
-// They were cut off at the edge of `area`, as an example is at the square's.
-pub data WetPaint { serial: Int, marks: List<Mark>, area: Area }
-
-pub var wet = WetPaint {
-  serial: 0,
-  marks: if @slot.value is none { Example.fish.marks() } else { [] },
-  area: square_sheet,
+fn first_poster() -> Poster {
+  Poster(first_example.marks(), first_budget, :balanced, Scheme.midnight.paints())
 }
 
-// The bubble that was last popped, while it bursts.
-pub var bursting: Bubble? = none
-
-pub var shows_paint = false
-
-pub fn show_paint(is_shown: Bool) { @shows_paint = is_shown }
-
-fn first_poster() -> Poster {
-  Poster(Example.fish.marks(), first_budget, :balanced, Scheme.midnight.paints())
+task greet_first_visit {
+  if @slot.value is none { effects.show_wet(first_example.marks(), area: square_sheet) }
 }
 
 // The question blocks the page, but not a drag or a color picker that was already under way.
@@ -68,34 +56,28 @@ fn store() { @slot.set(stored_form(@current)) }
 fn follow_other_tab() {
   @current = @slot.value?.to_poster() else return
   @history.clear()
-  show_wet([])
-}
-
-fn show_wet(take marks: List<Mark>, area: Area = everywhere) {
-  @wet = WetPaint { serial: @wet.serial + 1, marks, area }
-  @bursting = none
+  effects.clear()
 }
 
 // Says whether the mark changed any paint.
 pub fn paint(mark: Mark) -> Bool {
   if @awaits_answer { return false }
   change_to(@current.with_mark(mark) else return false)
-  show_wet([mark])
+  effects.show_wet([mark])
   true
 }
 
 // Says whether the bubble was large enough to pop.
 pub fn pop(index: Size) -> Bool {
   next = @current.with_pop(index, Random.below(1 << 30)) else return false
-  @bursting = @current.foam.bubbles[index]
+  effects.show_burst(@current.foam.bubbles[index])
   change_to(next)
   true
 }
 
-// Paint that's still wet goes, or it would show the old color.
 pub fn recolor(column: Int, row: Int, pot: Pot) {
   change_to(@current.with_recoloring(column, row, pot))
-  show_wet([])
+  effects.clear()
 }
 
 pub fn set_budget(budget: Budget) {
@@ -109,7 +91,7 @@ pub fn set_detail(detail: Detail) {
 pub fn set_layout(layout: Layout) {
   if @awaits_answer or layout == @current.layout { return }
   change_to(@current.with_layout(layout))
-  show_wet([])
+  effects.clear()
 }
 
 pub fn set_paints(take paints: Paints) { change_to(@current.with_paints(paints)) }
@@ -142,17 +124,17 @@ fn replace_with(marks: [Mark]) {
   take_step(
     Poster(marks, @current.foam.budget, @current.detail, @current.paints, layout: @current.layout)
   )
-  show_wet(marks, area: square_sheet)
+  effects.show_wet(marks, area: square_sheet)
 }
 
 pub fn step_back() {
   if @awaits_answer or not @history.undo(edit @current) { return }
-  show_wet([])
+  effects.clear()
   store()
 }
 
 pub fn step_forward() {
   if @awaits_answer or not @history.redo(edit @current) { return }
-  show_wet([])
+  effects.clear()
   store()
 }
