@@ -46,10 +46,10 @@ view Page() {
 
 view Actions() {
   <div class="actions">
-    <IconButton label="Undo" disabled={not studio.can_undo} on.click={studio.step_back()}>
+    <IconButton label="Undo" disabled={not studio.can_undo} on.click={studio.step(:back)}>
       <Icon name={icons.undo_2}/>
     </IconButton>
-    <IconButton label="Redo" disabled={not studio.can_redo} on.click={studio.step_forward()}>
+    <IconButton label="Redo" disabled={not studio.can_redo} on.click={studio.step(:forward)}>
       <Icon name={icons.redo_2}/>
     </IconButton>
     <IconButton label="Help" on.click={commands.show_help(true)}>

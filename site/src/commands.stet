@@ -51,8 +51,8 @@ fn run(chosen: Action) {
     :tool(tool) => hand.choose_tool(tool)
     :pot(pot) => hand.choose_pot(pot)
     :resize(by) => hand.set_width(hand.width + by)
-    :undo => if hand.mark is none { studio.step_back() } else { hand.cancel() }
-    :redo => studio.step_forward()
+    :undo => if hand.mark is none { studio.step(:back) } else { hand.cancel() }
+    :redo => studio.step(:forward)
     :save => if downloads.has_bubbles { downloads.save_svg() }
     :help => @shows_help = true
   }

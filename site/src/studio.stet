@@ -36,22 +36,6 @@ task greet_first_visit {
   if @slot.value is none { effects.show_wet(first_example.marks(), area: square_sheet) }
 }
 
-// The question blocks the page, but not a drag or a color picker that was already under way.
-pub live awaits_answer = start_from.running
-
-fn change_to(take next: Poster) {
-  if not @awaits_answer { take_step(next) }
-}
-
-fn take_step(take next: Poster) {
-  if next == @current { return }
-  @history.record(@current)
-  @current = next
-  store()
-}
-
-fn store() { @slot.set(stored_form(@current)) }
-
 // Every tab shows the same poster. The history goes, or Undo would erase the other tab's work.
 fn follow_other_tab() {
   @current = @slot.value?.to_poster() else return
@@ -59,42 +43,79 @@ fn follow_other_tab() {
   effects.clear()
 }
 
-// Says whether the mark changed any paint.
-pub fn paint(mark: Mark) -> Bool {
-  if @awaits_answer { return false }
-  change_to(@current.with_mark(mark) else return false)
-  effects.show_wet([mark])
+fn store() { @slot.set(stored_form(@current)) }
+
+// Says whether it was a step, which it isn't if the poster is the same.
+fn take_step(take next: Poster) -> ignorable Bool {
+  if next == @current { return false }
+  @history.record(@current)
+  @current = next
+  store()
   true
 }
 
-// Says whether the bubble was large enough to pop.
+pub type Direction = back | forward
+
+// Undoes or redoes a step, and says whether there was one.
+fn retrace_step(direction: Direction) -> Bool {
+  has_moved = match direction {
+    :back => @history.undo(edit @current)
+    :forward => @history.redo(edit @current)
+  }
+
+  if has_moved { store() }
+  has_moved
+}
+
+// While the question is open, this tab changes the poster only by its answer. The dialog blocks
+// clicks, but not the shortcuts, or a drag or a color picker that was already under way. So every
+// other change comes through here, and is dropped. This says whether the change was made.
+fn unless_asking(make_change: fn() -> Bool) -> Bool { not start_from.running and make_change() }
+
+// Takes a step to the poster that `next` gives, if it gives one, and says whether it did.
+fn change_to(next: fn() -> Poster?) -> ignorable Bool {
+  unless_asking(() => take_step(next() else return false))
+}
+
+pub fn step(direction: Direction) {
+  if unless_asking(() => retrace_step(direction)) { effects.clear() }
+}
+
+// Says whether the mark changed any paint.
+pub fn paint(mark: Mark) -> Bool {
+  has_painted = change_to(() => @current.with_mark(mark))
+  if has_painted { effects.show_wet([mark]) }
+  has_painted
+}
+
+// Says whether the bubble was large enough to pop. This and `recolor` work out their poster before
+// `change_to`, so that a refusal is never confused with a change that was dropped.
 pub fn pop(index: Size) -> Bool {
+  bubble = @current.foam.bubbles[index]
   next = @current.with_pop(index, Random.below(1 << 30)) else return false
-  effects.show_burst(@current.foam.bubbles[index])
-  change_to(next)
+  if change_to(() => next) { effects.show_burst(bubble) }
   true
 }
 
 pub fn recolor(column: Int, row: Int, pot: Pot) {
-  change_to(@current.with_recoloring(column, row, pot))
-  effects.clear()
+  next = @current.with_recoloring(column, row, pot)
+  if change_to(() => next) { effects.clear() }
 }
 
 pub fn set_budget(budget: Budget) {
-  if budget != @current.foam.budget { change_to(@current.with_budget(budget)) }
+  if budget != @current.foam.budget { change_to(() => @current.with_budget(budget)) }
 }
 
 pub fn set_detail(detail: Detail) {
-  if detail != @current.detail { change_to(@current.with_detail(detail)) }
+  if detail != @current.detail { change_to(() => @current.with_detail(detail)) }
 }
 
 pub fn set_layout(layout: Layout) {
-  if @awaits_answer or layout == @current.layout { return }
-  change_to(@current.with_layout(layout))
-  effects.clear()
+  if layout == @current.layout { return }
+  if change_to(() => @current.with_layout(layout)) { effects.clear() }
 }
 
-pub fn set_paints(take paints: Paints) { change_to(@current.with_paints(paints)) }
+pub fn set_paints(paints: Paints) { change_to(() => @current.with_paints(paints)) }
 
 // The page's claim about the question asks this, since it can't read a field of a type with claims.
 pub fn holds_own_work() -> Bool { @current.holds_own_work }
@@ -120,21 +141,10 @@ pub action start_from(marks: List<Mark>) {
   replace_with(marks)
 }
 
+// This is the question's answer. `start_from` is still running, so `change_to` would drop it.
 fn replace_with(marks: [Mark]) {
   take_step(
     Poster(marks, @current.foam.budget, @current.detail, @current.paints, layout: @current.layout)
   )
   effects.show_wet(marks, area: square_sheet)
-}
-
-pub fn step_back() {
-  if @awaits_answer or not @history.undo(edit @current) { return }
-  effects.clear()
-  store()
-}
-
-pub fn step_forward() {
-  if @awaits_answer or not @history.redo(edit @current) { return }
-  effects.clear()
-  store()
 }
