@@ -199,6 +199,7 @@ Chromium, for what Stet's test tabs can't do.
 |-|-|
 | The proved rules | area, layout, circle, overlap, ground, shapes, survey, foam, paints |
 | The proved changes | poster, hiding, repainting, touched_shapes |
+| Measuring the bubbles | coverage, aiming |
 | The search | packing, room, middles, detail, disc, point |
 | Gestures and pictures | marks, examples |
 | Files and storage | svg_file, png_file, stored, runs, downloads |

@@ -1,4 +1,5 @@
 // The chosen tool, and the mark that's being made with it. Nothing is painted until the mark ends.
+import ./aiming { bubble_at }
 import ./ground { Pot, bare }
 import ./marks { Mark }
 import ./messages
@@ -52,7 +53,7 @@ pub fn press(at: Point) {
 }
 
 // The position in the foam of the bubble that a press here would pop.
-pub fn target_at(point: Point) -> Size? { studio.current.bubble_at(point, pop_slop) }
+pub fn target_at(point: Point) -> Size? { bubble_at(studio.current.foam, point, pop_slop) }
 
 fn pop_at(point: Point) {
   index = target_at(point) else return

@@ -1,10 +1,12 @@
-// Grounds and circles for the tests. Their sizes are given in cells.
+// Grounds, circles and posters for the tests. Their sizes are given in cells.
 import ./area { square_sheet }
 import ./circle { Circle, cell_ticks }
 import ./disc { Disc }
 import ./ground { Ground, Ink }
 import ./marks { Mark }
+import ./paints { Scheme }
 import ./point { Point }
+import ./poster { Budget, Poster }
 
 pub fn circle_at(x: Int, y: Int, radius: Int) -> Circle {
   Circle { x: x * cell_ticks, y: y * cell_ticks, radius: radius * cell_ticks }
@@ -60,4 +62,8 @@ pub fn read_svg(text: Str) -> Printed {
 pub fn attribute(line: Str, name: Str) -> Text {
   (_, rest) = line.cut_text(" {name}=\"")
   (rest else panic("the line has that attribute")).cut('"').0
+}
+
+pub fn poster_of(marks: [Mark], budget: Budget) -> Poster {
+  Poster(marks, budget, :balanced, Scheme.midnight.paints())
 }

@@ -1,9 +1,7 @@
 // A poster, and the changes that its maker can make to it.
-import math { pi }
 import ./area { square_sheet }
-import ./circle { Circle, are_apart, cell_ticks, in_cells }
+import ./circle { Circle, are_apart, cell_ticks }
 import ./detail { Detail }
-import ./disc { disc_of }
 import ./foam { Foam, first_fill, four_fifths, least_popped_radius }
 import ./ground { Ground, Pot, bare, ink_of, stays_in_area }
 import ./hiding { Hidden, divided, hidden_ink, is_in, reunited }
@@ -11,7 +9,6 @@ import ./layout { Layout, clears_margin }
 import ./marks { Mark }
 import ./packing { pack, refill, worthiest_first }
 import ./paints { Paints }
-import ./point { Point }
 import ./repainting { repainted, spares_untouched }
 import ./shapes { flood, is_joined }
 import ./survey { are_alike_under }
@@ -19,9 +16,6 @@ import ./survey { are_alike_under }
 pub const least_budget = 50
 pub const most_budget = 3000
 pub type Budget = Int where least_budget <= it <= most_budget
-
-// This is a percentage of the paint.
-const least_good_coverage = 80
 
 // A mark, a pop or a recoloring makes a poster its maker's own work, until there's no paint left to
 // lose.
@@ -247,21 +241,6 @@ pub fn Poster.with_detail(self, detail: Detail) -> Poster {
   Poster { ..self, detail, foam }
 }
 
-// The position in the foam of the bubble at a point, or else of the nearest one within `slop`
-// cells.
-pub fn Poster.bubble_at(self, point: Point, slop: F64) -> Size? {
-  var found: Size? = none, least = slop
-  for index, bubble in @foam.bubbles {
-    distance = disc_of(bubble.circle).distance_to(point)
-    if distance < least {
-      found = index
-      least = distance
-    }
-  }
-
-  found
-}
-
 // This is none if the bubble is too small to be refilled.
 pub fn Poster.with_pop(self, index: Size, seed: Int) -> Poster? {
   require index < @foam.bubbles.size
@@ -294,35 +273,10 @@ pub fn Poster.with_pop(self, index: Size, seed: Int) -> Poster? {
   Poster { ..self, foam, holds_own_work: true }
 }
 
-// Whether the gaps ran out before the budget did.
-pub fn Poster.is_out_of_gaps(self) -> Bool { 0 < @foam.bubbles.size < first_fill(@foam.budget) }
-
 fn filled(ground: Frozen<Ground>, budget: Size, detail: Detail) -> Foam {
   claim result.budget == budget and result.ground == ground
 
   var foam = Foam(ground, budget)
   foam.add_up_to(first_fill(budget), pack(ground, detail, [], first_fill(budget)))
   foam
-}
-
-// How much of the paint is under a bubble, as a whole percentage. It's none if there's no paint.
-pub fn Poster.percent_covered(self) -> Int? {
-  painted = @foam.ground.painted_cells()
-  area = pi * @foam.bubbles.sum(bubble => in_cells(bubble.circle.radius).powi(2))
-  if painted == 0 { none } else { (100.0 * area / F64(painted)).floor().to_int_clamped(0, 100) }
-}
-
-// Whether it's the budget that leaves so much of the paint uncovered.
-pub fn Poster.is_short_of_budget(self) -> Bool {
-  claim result
-    == (5 * @foam.bubbles.size >= 4 * @foam.budget
-      and @percent_covered() is some(percent)
-      and percent < 80)
-
-  // The budget is never blamed when it's the gaps that ran out.
-  claim not (result and @is_out_of_gaps())
-
-  @foam.bubbles.size >= first_fill(@foam.budget)
-    and @percent_covered() is some(percent)
-    and percent < least_good_coverage
 }

@@ -1,14 +1,14 @@
 import crc
+import ./aiming { bubble_at }
 import ./circle { cell_of }
+import ./coverage { percent_covered }
+import ./disc { disc_of }
 import ./examples { Example }
 import ./ground { Ink, bare }
-import ./helpers { are_touching, box, circle_at, paint_box, stroke }
+import ./helpers { are_touching, box, circle_at, paint_box, poster_of, stroke }
 import ./paints { Scheme }
+import ./point { Point }
 import ./stored { stored_form }
-
-fn poster_of(marks: [Mark], budget: Budget) -> Poster {
-  Poster(marks, budget, :balanced, Scheme.midnight.paints())
-}
 
 fn Poster.after(self, mark: Mark) -> Poster { @with_mark(mark) else panic("the mark paints") }
 
@@ -186,7 +186,7 @@ test "each seed refills a lone bubble in its own way" {
 test "popping one spot over and over always refills it, until what's there is too small to pop" {
   var poster = poster_of([stroke(1, 70, [(400, 400)])], 1000), seed = each(0..8) * 100
   loop {
-    index = poster.bubble_at(Point { x: 400.0, y: 400.0 }, 5.0) else panic("a bubble is near")
+    index = bubble_at(poster.foam, Point { x: 400.0, y: 400.0 }, 5.0) else panic("a bubble is near")
     popped = poster.foam.bubbles[index].circle
     after = poster.with_pop(index, seed) else {
       expect 50 <= popped.radius < 65
@@ -259,12 +259,6 @@ test "a lower budget drops the small bubbles, wherever they are in the list" {
   expect poster.foam.circles().all(circle => lean.has(circle) or circle.radius < 1500)
 }
 
-test "a point finds the bubble that it's in, or one that's very near" {
-  poster = poster_of([stroke(1, 200, [(300, 300)]), stroke(2, 100, [(600, 300)])], 100)
-  found = [300.0, 402.0, 450.0, 640.0].map(x => poster.bubble_at(Point { x, y: 300.0 }, 4.0))
-  expect found == [some(0), some(0), none, some(1)]
-}
-
 test "a mark or a pop makes a poster own work, and no setting makes or unmakes that" {
   example = poster_of([stroke(1, 200, [(300, 300)])], 100)
   expect not example.holds_own_work
@@ -286,26 +280,6 @@ test "own work lasts while one cell has paint, even with no bubble on it" {
   expect speck.holds_own_work and not speck.after(stroke(bare, 10, [(0, 0)])).holds_own_work
 }
 
-test "the budget is short from four fifths of it up, and from 79% covered down" {
-  // Forty bubbles cover 80.02% of 3,926 cells, and 79.99% of 3,927.
-  (budget, count, cells, is_short) = each(
-    (50, 40, 3927, true),
-    (50, 40, 3926, false),
-    (50, 39, 4000, false),
-    (50, 50, 5000, true),
-    (51, 40, 4100, false),
-    (51, 41, 4100, true),
-  )
-
-  // Each bubble fills a square of 100 cells, and the squares' corners can be spared.
-  length = cells.ceil_div(100) * 10
-  var ground = box(0, 0, length, 10)
-  for i in 0..length * 10 - cells { ground.paint(i / 2 * 10, i % 2 * 9, bare) }
-  var foam = Foam(Frozen.of(ground), budget)
-  for i in 0..count { expect foam.add(circle_at(5 + 10 * i, 5, 5)) }
-  expect Poster { ..poster_of([], budget), foam }.is_short_of_budget() == is_short
-}
-
 test "a layout that hides and reveals no paint leaves every bubble, refills included" {
   popped = poster_of(Example.fish.marks(), 1000).after_pop(0, 1)
   moved = popped.with_layout(Layout { size: each(:a3, :letter), orientation: :landscape })
@@ -320,14 +294,14 @@ test "hiding and revealing paint act on the bubbles as erasing and painting it d
   (hidden, erased) = (both.with_layout(short), both.after(Mark { ..bar, ink: bare }))
   expect both.count_of(2) > 10 and hidden.hidden.has_paint()
   expect hidden.foam.bubbles == erased.foam.bubbles
-  expect hidden.percent_covered() == erased.percent_covered()
+  expect percent_covered(hidden.foam) == percent_covered(erased.foam)
   expect hidden.with_layout(tall) == erased.after(bar)
 }
 
 test "a mark changes no hidden paint, and puts none in the margin" {
   plain = poster_of([stroke(1, 60, [(30, 400)])], 100)
   framed = plain.with_layout(Layout { size: :a4, margin: 21 })
-  expect framed.foam.bubbles.is_empty() and framed.percent_covered() is none
+  expect framed.foam.bubbles.is_empty() and percent_covered(framed.foam) is none
   expect framed.with_mark(stroke(each(bare, 2), 100, [(20, 400), (20, 900)])) is none
   expect framed.with_layout(Layout {}) == plain
 }

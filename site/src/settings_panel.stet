@@ -1,4 +1,5 @@
 // The count of bubbles, the settings that decide it, and pictures to start from.
+import ./coverage { is_out_of_gaps, is_short_of_budget, percent_covered }
 import ./detail { Detail }
 import ./effects
 import ./examples { Example }
@@ -66,7 +67,7 @@ const raise_warning = "The budget is too small for this much paint. Raise it to 
 const largest_warning = "Even the largest budget is too small for this much paint."
 
 view Coverage() {
-  live is_short = studio.current.is_short_of_budget()
+  live is_short = is_short_of_budget(studio.current.foam)
   live warning = if studio.current.foam.budget == most_budget {
     largest_warning
   } else {
@@ -75,7 +76,7 @@ view Coverage() {
 
   <div class="coverage" class.short={@is_short}>
     <p class="covered">
-      match studio.current.percent_covered() {
+      match percent_covered(studio.current.foam) {
         some(percent) => "{percent}% of the paint is covered."
         none => "Nothing is painted yet."
       }
@@ -95,7 +96,7 @@ fn spare_in_words() -> Text {
     return "It's all spent. Raise it to give pops a full refill."
   }
 
-  if studio.current.is_out_of_gaps() and studio.current.detail != :crisp {
+  if is_out_of_gaps(foam) and studio.current.detail != :crisp {
     return "{foam.spare().with_commas()} to spare. More detail can spend them on smaller gaps."
   }
 
