@@ -2,7 +2,7 @@
 import ./area { square_sheet }
 import ./circle { Circle, are_apart, cell_ticks }
 import ./detail { Detail }
-import ./foam { Foam, first_fill, four_fifths, least_popped_radius }
+import ./foam { Bubble, Foam, first_fill, four_fifths, least_popped_radius }
 import ./ground { Ground, Pot, bare, ink_of, stays_in_area }
 import ./hiding { Hidden, divided, hidden_ink, is_in, reunited }
 import ./layout { Layout, clears_margin }
@@ -46,11 +46,21 @@ pub proof fn bubbles_clear_the_margin(poster: Poster, index: Size) {
   stays_in_area(poster.foam.ground.value, it)
 }
 
-spec fn has_settings_of(a: Poster, b: Poster) -> Bool {
-  a.foam.budget == b.foam.budget
-    and a.detail == b.detail
-    and a.paints == b.paints
-    and a.layout == b.layout
+// Each change's claim says which of these it sets, if any, and so that it keeps the others.
+spec data Settings { budget: Int, detail: Detail, paints: Paints, layout: Layout }
+
+spec fn settings_of(poster: Poster) -> Settings {
+  Settings {
+    budget: poster.foam.budget,
+    detail: poster.detail,
+    paints: poster.paints,
+    layout: poster.layout,
+  }
+}
+
+// Whether no paint has changed, shown or hidden.
+spec fn keeps_the_paint(after: Poster, before: Poster) -> Bool {
+  after.foam.ground == before.foam.ground and after.hidden == before.hidden
 }
 
 // The paint on a cell, whether it's hidden or not.
@@ -66,6 +76,9 @@ pub fn Poster.has_paint(self) -> Bool {
   @foam.ground.has_paint() or @hidden.has_paint()
 }
 
+// A poster that's been worked on is own work, unless it has no paint to lose.
+fn Poster.worked_on(take self) -> Poster { Poster { ..self, holds_own_work: @has_paint() } }
+
 // The marks go on the middle 800 by 800 cells, even those in the margin, where they're hidden.
 pub fn Poster.new(
   marks: [Mark],
@@ -74,8 +87,8 @@ pub fn Poster.new(
   take paints: Paints,
   layout: Layout = Layout {},
 ) -> Poster {
-  claim result.foam.budget == budget and result.detail == detail and result.paints == paints
-  claim result.layout == layout and not result.holds_own_work
+  claim settings_of(result) == Settings { budget, detail, paints, layout }
+  claim not result.holds_own_work
 
   var picture = Ground(square_sheet)
   for mark in marks { mark.apply_to(edit picture) }
@@ -99,8 +112,8 @@ pub fn Poster.restored(
   (ground, hidden) = divided(paint, layout.usable())
   var foam = Foam(ground, budget)
   foam.add_up_to(budget, circles)
-  holds_own_work = was_own_work and (ground.has_paint() or hidden.has_paint())
-  Poster { foam, hidden, layout, detail, paints, holds_own_work }
+  poster = Poster { foam, hidden, layout, detail, paints, holds_own_work: false }
+  if was_own_work { poster.worked_on() } else { poster }
 }
 
 pub fn Poster.with_paints(self, take paints: Paints) -> Poster { Poster { ..self, paints } }
@@ -108,18 +121,16 @@ pub fn Poster.with_paints(self, take paints: Paints) -> Poster { Poster { ..self
 // Refills the shapes that the mark touches. This is none if the mark changes no paint.
 pub fn Poster.with_mark(self, mark: Mark) -> Poster? {
   claim if result is some(after) {
-    has_settings_of(after, self) and spares_untouched(@foam, after.foam)
-  }
-
-  claim if result is some(after) {
-    after.holds_own_work == after.has_paint() and after.hidden == @hidden
+    settings_of(after) == settings_of(self)
+      and after.hidden == @hidden
+      and after.holds_own_work == after.has_paint()
+      and spares_untouched(@foam, after.foam)
   }
 
   var ground = copy @foam.ground.value
   mark.apply_to(edit ground)
   if ground == @foam.ground.value { return none }
-  foam = repainted(@foam, Frozen.of(ground), @detail)
-  Poster { ..self, foam, holds_own_work: foam.ground.has_paint() or @hidden.has_paint() }
+  Poster { ..self, foam: repainted(@foam, Frozen.of(ground), @detail) }.worked_on()
 }
 
 pub type NothingToRecolor = no_paint | same_paint
@@ -129,7 +140,7 @@ pub fn Poster.with_recoloring(self, column: Int, row: Int, pot: Pot) -> Poster {
   spec had = @foam.ground.value
   claim fails == (ink_of(had, column, row) == bare or ink_of(had, column, row) == pot)
   claim if succeeds {
-    has_settings_of(result, self) and result.hidden == @hidden and result.holds_own_work
+    settings_of(result) == settings_of(self) and result.hidden == @hidden and result.holds_own_work
   }
 
   // No bubble is moved, resized, added or dropped.
@@ -174,8 +185,8 @@ spec fn hides_and_reveals_nothing(poster: Poster, layout: Layout) -> Bool {
 
 // Hides the paint that's no longer on usable cells, and reveals what now is.
 pub fn Poster.with_layout(self, layout: Layout) -> Poster {
-  claim result.layout == layout and result.holds_own_work == @holds_own_work
-  claim result.foam.budget == @foam.budget and result.detail == @detail and result.paints == @paints
+  claim settings_of(result) == Settings { ..settings_of(self), layout }
+  claim result.holds_own_work == @holds_own_work
 
   // No paint is lost, added or moved.
   claim every column: Int {
@@ -201,9 +212,8 @@ pub fn Poster.with_layout(self, layout: Layout) -> Poster {
 pub fn Poster.with_budget(self, budget: Budget) -> Poster {
   spec had = @foam.bubbles
   spec has = result.foam.bubbles
-  claim result.foam.budget == budget and result.foam.ground == @foam.ground
-  claim result.detail == @detail and result.paints == @paints and result.layout == @layout
-  claim result.holds_own_work == @holds_own_work and result.hidden == @hidden
+  claim settings_of(result) == Settings { ..settings_of(self), budget }
+  claim keeps_the_paint(result, self) and result.holds_own_work == @holds_own_work
 
   // Raising it only adds bubbles, even where pops have dipped into the reserve.
   claim if budget >= @foam.budget { has.size >= had.size and has[..had.size] == had }
@@ -229,48 +239,64 @@ pub fn Poster.with_budget(self, budget: Budget) -> Poster {
       every other in had { other.circle != bubble.circle or other.pot == bubble.pot }
     }
 
+    prove every bubble in foam.bubbles { had.has(bubble) }
     Poster { ..self, foam }
   }
 }
 
 pub fn Poster.with_detail(self, detail: Detail) -> Poster {
-  claim has_settings_of(result, Poster { ..self, detail }) and result.foam.ground == @foam.ground
-  claim result.holds_own_work == @holds_own_work and result.hidden == @hidden
+  claim settings_of(result) == Settings { ..settings_of(self), detail }
+  claim keeps_the_paint(result, self) and result.holds_own_work == @holds_own_work
 
   foam = filled(@foam.ground, @foam.budget, detail)
   Poster { ..self, detail, foam }
 }
 
-// This is none if the bubble is too small to be refilled.
+// Whether one bubble has given way to at least one new one, and all the others are as they were.
+// Each new one takes some of its space, and has a radius of 50 ticks or more, so it's a cell wide.
+spec fn refills_just_one(before: [Bubble], index: Size, after: [Bubble]) -> Bool {
+  gone = before[index].circle
+  staying = before[..index] + before[index + 1..]
+  after.size > staying.size
+    and after[..staying.size] == staying
+    and (every bubble in after { bubble.circle != gone })
+    and every i in staying.size..after.size {
+      after[i].circle.radius >= 50 and not are_apart(after[i].circle, gone)
+    }
+}
+
+// This is none if the bubble is too small to be refilled, which is under 1.3 cells wide.
 pub fn Poster.with_pop(self, index: Size, seed: Int) -> Poster? {
   require index < @foam.bubbles.size
-  spec gone = @foam.bubbles[index].circle
-  spec staying = @foam.bubbles[..index] + @foam.bubbles[index + 1..]
-  claim (result is none) == (gone.radius < 65)
-  claim if result is some(after) {
-    bubbles = after.foam.bubbles
-    bubbles.size > staying.size
-      and bubbles[..staying.size] == staying
-      and (every bubble in bubbles { bubble.circle != gone })
-      and every i in staying.size..bubbles.size {
-        bubbles[i].circle.radius >= 50 and not are_apart(bubbles[i].circle, gone)
-      }
-  }
 
+  // The 65 here and the 50 above are the rules' own numbers. If they were foam.stet's constants, a
+  // slip in one would change the code and its claim alike, and the proof would still pass.
+  claim (result is none) == (@foam.bubbles[index].circle.radius < 65)
   claim if result is some(after) {
-    has_settings_of(after, self) and after.foam.ground == @foam.ground and after.holds_own_work
+    settings_of(after) == settings_of(self)
+      and keeps_the_paint(after, self)
+      and after.holds_own_work
+      and refills_just_one(@foam.bubbles, index, after.foam.bubbles)
   }
-
-  claim if result is some(after) { after.hidden == @hidden }
 
   if @foam.bubbles[index].circle.radius < least_popped_radius { return none }
   var others = @foam.circles(), foam = @foam
   popped = others.remove(index)
-
-  // A larger bubble earns a larger refill, but no pop takes over half of what's spare.
-  count = 1 + min(3 + popped.radius / cell_ticks / 3, @foam.spare().ceil_div(2))
+  count = refill_count(popped, @foam.spare())
   foam.pop(index, refill(@foam.ground, @detail, others, popped, count, seed))
   Poster { ..self, foam, holds_own_work: true }
+}
+
+// Any pop earns a few extra bubbles, and a large one earns another for every few cells of radius.
+// These two are a matter of taste, since more would fill its space better but spend the budget.
+const extras_for_any_pop = 3
+const radius_per_extra = 3 * cell_ticks
+
+// The most bubbles that a refill may have. One takes the popped one's place in the budget, and the
+// extras may take half of what's spare, so that later pops get some too.
+fn refill_count(popped: Circle, spare: Size) -> Size {
+  earned = extras_for_any_pop + popped.radius / radius_per_extra
+  1 + min(earned, spare.ceil_div(2))
 }
 
 fn filled(ground: Frozen<Ground>, budget: Size, detail: Detail) -> Foam {
