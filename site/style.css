@@ -236,9 +236,6 @@ h1 { margin: 0 auto 0 0; font-size: 1.35rem; font-weight: 800; letter-spacing: -
 .help p { margin: 0.4rem 0 1rem; color: inherit }
 .help .shortcuts { margin-bottom: 1rem }
 
-/* A toast's × is enough, so the button that messages.stet has to give it isn't shown. */
-.toast button:not(.toast-dismiss) { display: none }
-
 /* What lies over the page
 
    There are three things: the budget's warning, the messages, and Stet's own notice that changes

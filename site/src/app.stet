@@ -6,7 +6,7 @@ import ./commands
 import ./downloads
 import ./hand
 import ./help { Help }
-import ./messages
+import ./messages { Messages }
 import ./print_panel { PrintPanel }
 import ./settings_panel { Settings }
 import ./sheet { Sheet }
@@ -39,7 +39,7 @@ view Page() {
     <PrintPanel/>
     if commands.shows_help { <Help on.close={commands.show_help(false)}/> }
     <dialog.ConfirmDialog/>
-    <toasts.ToastList/>
+    <Messages/>
     <tooltips.Tooltips/>
   </div>
 }

@@ -70,6 +70,17 @@ test "in any window, a refusal replaces the last one, and leaves word of unsaved
   }
 }
 
+test "a message has a × but no other button, and on an upright phone it has neither" {
+  set_time_limit(2m)
+  tab = touch_tab(1280, 800)
+  provoke(tab, :same_color)
+  expect tab.texts(css(".toast button")) == ["×"]
+  tab.click("Help")
+  expect tab.texts(css(".toast button")) == ["×"]
+  tab.resize(390, 664)
+  expect shows_refusal(tab, :same_color) and tab.texts(css(".toast button")) == []
+}
+
 test "a refusal shows for five seconds of its own, however soon it follows the last" {
   set_time_limit(2m)
   tab = refusing_phone(is_unsaved: false)
