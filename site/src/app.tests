@@ -1,6 +1,8 @@
 import test_tabs { css, open_tab }
+import ./helpers { read_svg }
 import ./page_helpers {
-  all_drawn, blank_tab, bubble_count, click_bubble, drag_along, drawn, is_chosen, tally,
+  all_drawn, blank_tab, bubble_count, click_bubble, count_colored, drag_along, drawn, is_chosen,
+  saved_circles, saved_svg, tally,
 }
 
 with test_tabs
@@ -10,6 +12,27 @@ test "the page opens on a picture that's made of bubbles, with nothing to undo" 
   expect bubble_count(tab) == 800 and tally(tab) == "800 bubbles"
   expect tab.is_visible("200 to spare, for refilling the bubbles that you pop.")
   expect tab.is_disabled("Undo") and tab.is_disabled("Redo")
+}
+
+test "README.md's first poster comes out as it says" {
+  set_time_limit(2m)
+  tab = blank_tab()
+  drag_along(tab, [(100, 400), (700, 400)])
+  expect bubble_count(tab) > 20 and count_colored(tab, "#ffc93c") == bubble_count(tab)
+  tab.click("Paint 4")
+  drag_along(tab, [(400, 100), (400, 700)])
+  expect count_colored(tab, "#f2473f") > 20
+
+  before = saved_circles(tab)
+  tab.click("Pop")
+  click_bubble(tab, drawn(tab, 1))
+  after = saved_circles(tab)
+  expect before.count(line => not after.has(line)) == 1 and after.size > before.size
+
+  tab.type("Print size", "A4")
+  file = read_svg(saved_svg(tab))
+  expect tab.downloads().all(it => it.name == "bubbles.svg")
+  expect file.width == 210.0 and file.height == 297.0 and file.circles.size == bubble_count(tab)
 }
 
 test "a blank sheet invites a stroke, and a dab becomes a bubble of the brush's size and color" {
